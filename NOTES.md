@@ -1,0 +1,14 @@
+# Notes
+
+## Open questions
+- **Does a pearl have a grain?** The spec doesn't say which angles the table has. We take the surface to look the same when it's spun about its normal or seen in a mirror, so three angles describe a pair of directions. Measurements that differ only in those ways are averaged.
+- **Does "sample directly" include choosing ray directions?** We read it as looking up a pair of angles, as the spec's second paragraph does. There's no importance sampling.
+- **Which error?** We use the root mean square of `(decoded - measured) / (measured + noise_floor)`, over each color of each measured row. An absolute error would spend the whole budget on the highlight.
+
+## Rules that must always hold
+1. Swapping the light and the viewer gives exactly the same decoded value.
+2. No decoded reflectance is negative, whatever bytes it came from.
+3. Unmeasured angles have no influence on the fit.
+4. A term is kept only if it lowers the error after rounding.
+5. The encoded bytes never exceed the budget.
+6. Damaged bytes never crash the renderer.
