@@ -1,0 +1,67 @@
+// Rounds a curve's knots to a byte each, on a logarithmic scale that's chosen for that curve.
+//
+//   1 byte    top
+//   1 byte    step
+//   the rest  a code for each knot
+//
+// Code 255 stands for 0, and any other for 2 ^ ((top - 128) / 4 - code * (step + 1) / 2048).
+// There's no sign, so no bytes can stand for a negative knot.
+
+pub const header_size = 2
+const zero_code = 255
+
+// A decoded knot. Three of them multiply to at most 2^96, which leaves an F32 room for their sum.
+pub type Level = F32 where 0.0 <= it <= 4294967296.0
+
+data Scale { top: u8, step: u8 }
+
+fn Scale.top_octave(self) -> F64 { (F64(@top) - 128.0) / 4.0 }
+fn Scale.octaves_per_code(self) -> F64 { (F64(@step) + 1.0) / 2048.0 }
+
+fn Scale.level(self, code: u8) -> Level {
+  if code == zero_code { return 0.0 }
+  Level.of(F32((@top_octave() - F64(code) * @octaves_per_code()).exp2()))
+    else panic("the exponent is between -64 and 32")
+}
+
+// Returns the code that's nearest to a knot, given its logarithm.
+fn Scale.code(self, octave: F64) -> u8 {
+  lowest = @top_octave() - F64(zero_code - 1) * @octaves_per_code()
+  if octave < lowest - 1.0 { return zero_code }
+  u8(((@top_octave() - octave) / @octaves_per_code()).round().to_int_clamped(0, zero_code - 1))
+}
+
+// Returns one knot of a rounded curve.
+pub fn knot_of(rounded: [u8], index: Size) -> Level {
+  require header_size + index < rounded.size
+
+  Scale { top: rounded[0], step: rounded[1] }.level(rounded[header_size + index])
+}
+
+// Rounds a curve. A fine step is accurate near the peak, and a coarse one reaches further below it,
+// so this tries a range of steps, and takes the one with the least weighted squared error.
+pub fn round(knots: [F64], weights: [F64], edit rounded: [u8]) {
+  require weights.size == knots.size, rounded.size == header_size + knots.size
+
+  octaves = knots.map(knot => knot.log2())
+  peak = octaves.max() else 0.0
+  top = u8((peak * 4.0 + 128.0).ceil().to_int_clamped(0, 255))
+  var best = Scale { top, step: 255 }, least = F64.infinity()
+  for step in steps_to_try {
+    scale = Scale { top, step }
+    var error = 0.0
+    for i, knot in knots {
+      miss = F64(scale.level(scale.code(octaves[i]))) - knot
+      error += weights[i] * miss * miss
+    }
+
+    if error < least { (best, least) = (scale, error) }
+  }
+
+  rounded[0] = best.top
+  rounded[1] = best.step
+  for i, octave in octaves { rounded[header_size + i] = best.code(octave) }
+}
+
+// Each is about three quarters of the one before.
+const steps_to_try: List<u8> = [255, 191, 143, 107, 80, 60, 45, 33, 25, 18, 13, 9, 6, 4, 2, 1, 0]
