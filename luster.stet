@@ -3,5 +3,8 @@
 pub module
 
 import ./coder/angles
+import ./coder/material
 
 pub type Direction = angles.Direction
+pub type Material = material.Material
+pub type Rgb = material.Rgb

@@ -1,0 +1,17 @@
+// A term is the product of three curves, one along each coordinate of a Position. Each curve is
+// linear between its evenly spaced knots.
+//
+// A pearl's hue follows the spread, so that curve alone has a red, a green and a blue part. They're
+// kept end to end, as one color curve.
+
+import ./log_scale
+
+pub const gloss_knots = 40
+pub const spread_knots = 24
+pub const color_knots = 3 * spread_knots
+pub const balance_knots = 10
+
+// A rounded term is its gloss curve, its color curve and its balance curve, at these offsets.
+pub const color_start = log_scale.header_size + gloss_knots
+pub const balance_start = color_start + log_scale.header_size + color_knots
+pub const term_size = balance_start + log_scale.header_size + balance_knots
