@@ -15,3 +15,8 @@ pub const balance_knots = 10
 pub const color_start = log_scale.header_size + gloss_knots
 pub const balance_start = color_start + log_scale.header_size + color_knots
 pub const term_size = balance_start + log_scale.header_size + balance_knots
+
+pub type ColorCurve = [F64; color_knots]
+
+// A term as it's being fitted.
+pub data Term { gloss: [F64; gloss_knots], color: ColorCurve, balance: [F64; balance_knots] }

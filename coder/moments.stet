@@ -1,0 +1,131 @@
+// Boils any number of points down to a fixed set of sums, which lose nothing that the fit needs.
+//
+// Any sum of terms is a linear interpolation of its values x on the grid of all knots. So its
+// squared error is exactly  x·Ax - 2 b·x + a constant,  where A and b depend only on the points.
+// A point only touches the corners of its cell, so A only links a knot to its neighbors. A place
+// with no points adds nothing to either.
+
+import parallel
+import ./angles { Unit, locate }
+import ./measurements { NoiseFloor, Point, weight_of }
+import ./term { ColorCurve, Term, gloss_knots, spread_knots, color_knots, balance_knots }
+
+// Knots i and j of a curve that are the same or adjacent are its pair number i + j.
+pub const gloss_pairs = 2 * gloss_knots - 1
+pub const balance_pairs = 2 * balance_knots - 1
+
+// A symmetric tridiagonal matrix. `beside[i]` links knots i and i + 1, so the last is 0.
+pub data Band<n> { diagonal: [F64; n], beside: [F64; n] }
+
+pub fn Band.zero() -> Band<n> { Band { diagonal: [0.0; n], beside: [0.0; n] } }
+
+// A value for each knot of the grid: a color curve for each gloss knot and balance knot.
+pub type Grid = List<ColorCurve> where it.size == gloss_knots * balance_knots
+
+pub fn empty_grid() -> Grid { List.filled(gloss_knots * balance_knots, [0.0; color_knots]) }
+
+pub type Moments {
+  // A, as a band along the color curve for each gloss pair and balance pair.
+  bands: List<Band<color_knots>>,
+  pub readonly target: Grid,  // b
+} where bands.size == gloss_pairs * balance_pairs
+
+const batch_size = 16_384
+const max_parts = 8
+
+pub fn of(points: [Point], noise_floor: NoiseFloor) -> Moments {
+  parallel.fold(
+    points.size.ceil_div(batch_size),
+    max_parts,
+    Moments {
+      bands: List.filled(gloss_pairs * balance_pairs, Band<color_knots>.zero()),
+      target: empty_grid(),
+    },
+    (edit sum, batch) => {
+      for point in points.chunk_up_to(batch, batch_size) { sum.add(point, noise_floor) }
+    },
+    (edit sum, take part) => sum.merge(part),
+  )
+}
+
+fn Moments.add(edit self, point: Point, noise_floor: NoiseFloor) {
+  gloss = corners_of(point.position.gloss, gloss_knots)
+  spread = corners_of(point.position.spread, spread_knots)
+  balance = corners_of(point.position.balance, balance_knots)
+  for channel, measured in point.reflectance {
+    weight = weight_of(measured, noise_floor)
+    at = channel * spread_knots + spread.first
+    for i, gloss_share in gloss.pairs {
+      for k, balance_share in balance.pairs {
+        share = weight * gloss_share * balance_share
+        edit band = @bands[(2 * gloss.first + i) * balance_pairs + 2 * balance.first + k]
+        band.diagonal[at] += share * spread.pairs[0]
+        band.beside[at] += share * spread.pairs[1]
+        band.diagonal[at + 1] += share * spread.pairs[2]
+      }
+    }
+
+    for i, gloss_share in gloss.knots {
+      for k, balance_share in balance.knots {
+        share = weight * F64(measured) * gloss_share * balance_share
+        edit target = @target[(gloss.first + i) * balance_knots + balance.first + k]
+        target[at] += share * spread.knots[0]
+        target[at + 1] += share * spread.knots[1]
+      }
+    }
+  }
+}
+
+// How much a coordinate weighs on the two knots around it, and on their three pairs.
+data Corners { first: Size, knots: [F64; 2], pairs: [F64; 3] }
+
+inline fn corners_of(coordinate: Unit, knots: u8) -> Corners {
+  require knots >= 2
+
+  (first, fraction) = locate(coordinate, knots)
+  (near, far) = (1.0 - F64(fraction), F64(fraction))
+  Corners { first, knots: [near, far], pairs: [near * near, near * far, far * far] }
+}
+
+simd fn Moments.merge(edit self, other: Moments) {
+  for i, band in other.bands {
+    add_scaled(edit @bands[i].diagonal, band.diagonal, 1.0)
+    add_scaled(edit @bands[i].beside, band.beside, 1.0)
+  }
+
+  for i, target in other.target { add_scaled(edit @target[i], target, 1.0) }
+}
+
+// Sets `product` to Ax, for a term's values x.
+pub simd fn Moments.multiply(self, term: Term, edit product: Grid) {
+  for i in 0..gloss_knots {
+    for k in 0..balance_knots {
+      var sum = Band<color_knots>.zero()
+      for near_i in max(i - 1, 0)..min(i + 2, gloss_knots) {
+        for near_k in max(k - 1, 0)..min(k + 2, balance_knots) {
+          shape = term.gloss[near_i] * term.balance[near_k]
+          band = @bands[(i + near_i) * balance_pairs + k + near_k]
+          add_scaled(edit sum.diagonal, band.diagonal, shape)
+          add_scaled(edit sum.beside, band.beside, shape)
+        }
+      }
+
+      product[i * balance_knots + k] = sum.times(term.color)
+    }
+  }
+}
+
+pub inline fn Band.times(self, curve: [F64; n]) -> [F64; n] {
+  var product = [0.0; n]
+  product[0] = @diagonal[0] * curve[0] + @beside[0] * curve[1]
+  for i in 1..n - 1 {
+    product[i] = @beside[i - 1] * curve[i - 1] + @diagonal[i] * curve[i] + @beside[i] * curve[i + 1]
+  }
+
+  product[n - 1] = @beside[n - 2] * curve[n - 2] + @diagonal[n - 1] * curve[n - 1]
+  product
+}
+
+pub inline fn add_scaled(edit sum: ColorCurve, curve: ColorCurve, scale: F64) {
+  for j in 0..color_knots { sum[j] += scale * curve[j] }
+}

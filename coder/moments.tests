@@ -1,0 +1,79 @@
+import math
+import random
+import ./angles { Position }
+
+// Some are exactly at an end of their curve.
+fn random_unit(edit rng: random.Rng) -> Unit { F32(rng.below(101)) / 100.0 }
+
+pub fn random_points(edit rng: random.Rng, count: Size) -> List<Point> {
+  List.filled_by(count, _ => Point {
+    position: Position {
+      gloss: random_unit(edit rng),
+      spread: random_unit(edit rng),
+      balance: random_unit(edit rng),
+    },
+    reflectance: [F32(rng.float()), F32(rng.float()), F32(rng.float())],
+  })
+}
+
+pub fn random_term(edit rng: random.Rng) -> Term {
+  var term = Term {
+    gloss: [0.0; gloss_knots],
+    color: [0.0; color_knots],
+    balance: [0.0; balance_knots],
+  }
+
+  for edit knot in term.gloss { knot = rng.float() }
+  for edit knot in term.color { knot = rng.float() }
+  for edit knot in term.balance { knot = rng.float() }
+  term
+}
+
+fn plain_curve(knots: [F64], coordinate: F64) -> F64 {
+  var value = 0.0
+  for i, knot in knots {
+    value += knot * max(0.0, 1.0 - (coordinate * F64(knots.size - 1) - F64(i)).abs())
+  }
+
+  value
+}
+
+// How much a term's squared error exceeds that of black, point by point, with a floor of 1/4.
+pub fn plain_excess(term: Term, points: [Point]) -> F64 {
+  var excess = 0.0
+  for point in points {
+    at = point.position
+    shape = plain_curve(term.gloss, at.gloss) * plain_curve(term.balance, at.balance)
+    for channel in 0..3 {
+      value = shape * plain_curve(term.color.chunk(channel, spread_knots), at.spread)
+      measured = F64(point.reflectance[channel])
+      excess += ((value - measured).powi(2) - measured.powi(2)) / (measured + 0.25).powi(2)
+    }
+  }
+
+  excess
+}
+
+fn excess_by_moments(term: Term, points: [Point]) -> F64 {
+  moments = of(points, 0.25)
+  var product: Grid = empty_grid(), excess = 0.0
+  moments.multiply(term, edit product)
+  for at, row in product {
+    shape = term.gloss[at / balance_knots] * term.balance[at % balance_knots]
+    excess += shape * (math.dot(term.color, row) - 2.0 * math.dot(term.color, moments.target[at]))
+  }
+
+  excess
+}
+
+test "the moments give the same error as the points" (seed: u32, count: u8) {
+  var rng = random.new(seed)
+  (term, points) = (random_term(edit rng), random_points(edit rng, count))
+  expect excess_by_moments(term, points).is_near(plain_excess(term, points), 1e-3)
+}
+
+test "no point is lost between batches" {
+  var rng = random.new(1)
+  (term, points) = (random_term(edit rng), random_points(edit rng, 2 * batch_size + 1))
+  expect excess_by_moments(term, points).is_near(plain_excess(term, points), 1e-2)
+}
