@@ -5,6 +5,7 @@
 // A point only touches the corners of its cell, so A only links a knot to its neighbors. A place
 // with no points adds nothing to either.
 
+import math
 import parallel
 import ./angles { Unit, locate }
 import ./measurements { NoiseFloor, Point, weight_of }
@@ -28,6 +29,10 @@ pub type Moments {
   // A, as a band along the color curve for each gloss pair and balance pair.
   bands: List<Band<color_knots>>,
   pub readonly target: Grid,  // b
+  pub readonly constant: F64 = 0.0,
+
+  // The brightest measurement between each gloss knot and the next, plus the noise floor.
+  peaks: [F64; gloss_knots] = [0.0; gloss_knots],
 } where bands.size == gloss_pairs * balance_pairs
 
 const batch_size = 16_384
@@ -54,6 +59,8 @@ fn Moments.add(edit self, point: Point, noise_floor: NoiseFloor) {
   balance = corners_of(point.position.balance, balance_knots)
   for channel, measured in point.reflectance {
     weight = weight_of(measured, noise_floor)
+    @peaks[gloss.first] = max(@peaks[gloss.first], F64(measured) + F64(noise_floor))
+    @constant += weight * F64(measured) * F64(measured)
     at = channel * spread_knots + spread.first
     for i, gloss_share in gloss.pairs {
       for k, balance_share in balance.pairs {
@@ -94,6 +101,21 @@ simd fn Moments.merge(edit self, other: Moments) {
   }
 
   for i, target in other.target { add_scaled(edit @target[i], target, 1.0) }
+  for i, peak in other.peaks { @peaks[i] = max(@peaks[i], peak) }
+  @constant += other.constant
+}
+
+// For each gloss knot, the brightest measurement that's at least that far from the mirror
+// direction. Past the last measurement, it stays level.
+pub fn Moments.ceilings(self) -> [F64; gloss_knots] {
+  var brightest = @peaks.last_where(peak => peak > 0.0) else panic("there's at least one point")
+  var ceilings = [0.0; gloss_knots]
+  for i in reverse 0..gloss_knots {
+    brightest = max(brightest, @peaks[max(i - 1, 0)])
+    ceilings[i] = brightest
+  }
+
+  ceilings
 }
 
 // Sets `product` to Ax, for a term's values x.
@@ -113,6 +135,42 @@ pub simd fn Moments.multiply(self, term: Term, edit product: Grid) {
       product[i * balance_knots + k] = sum.times(term.color)
     }
   }
+}
+
+// What's left of A once a term's color curve is fixed.
+pub simd fn Moments.given_color(self, color: ColorCurve) -> [[F64; balance_pairs]; gloss_pairs] {
+  var squares = Band<color_knots>.zero()
+  for j in 0..color_knots { squares.diagonal[j] = pair_product(color, 2 * j) }
+  for j in 0..color_knots - 1 { squares.beside[j] = pair_product(color, 2 * j + 1) }
+  var sums = [[0.0; balance_pairs]; gloss_pairs]
+  for p in 0..gloss_pairs {
+    for r in 0..balance_pairs {
+      band = @bands[p * balance_pairs + r]
+      sums[p][r] = math.dot(band.diagonal, squares.diagonal) + math.dot(band.beside, squares.beside)
+    }
+  }
+
+  sums
+}
+
+// What's left of A once a term's other two curves are fixed.
+pub simd fn Moments.given_shape(self, term: Term) -> Band<color_knots> {
+  var sum = Band<color_knots>.zero()
+  for p in 0..gloss_pairs {
+    for r in 0..balance_pairs {
+      shape = pair_product(term.gloss, p) * pair_product(term.balance, r)
+      band = @bands[p * balance_pairs + r]
+      add_scaled(edit sum.diagonal, band.diagonal, shape)
+      add_scaled(edit sum.beside, band.beside, shape)
+    }
+  }
+
+  sum
+}
+
+// The sum of curve[i] * curve[j] over the knots that make up a pair, in either order.
+pub inline fn pair_product(curve: [F64], pair: Size) -> F64 {
+  curve[pair / 2] * curve[(pair + 1) / 2] * F64(1 + pair % 2)
 }
 
 pub inline fn Band.times(self, curve: [F64; n]) -> [F64; n] {

@@ -8,6 +8,11 @@ pub data Quadratic<n> { matrix: Band<n>, target: [F64; n] }
 
 pub fn Quadratic.zero() -> Quadratic<n> { Quadratic { matrix: Band<n>.zero(), target: [0.0; n] } }
 
+// Adds a cost for the square of each knot.
+pub fn Quadratic.shrink(edit self, strength: F64) {
+  for edit entry in @matrix.diagonal { entry += strength }
+}
+
 // Adds a cost for each relative jump between neighbors, so that a knot with no measurements near it
 // follows the knots that have some. The curve is made of unrelated runs of `run` knots each.
 pub fn Quadratic.smooth(edit self, curve: [F64; n], run: Size, strength: F64) {

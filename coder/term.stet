@@ -20,3 +20,23 @@ pub type ColorCurve = [F64; color_knots]
 
 // A term as it's being fitted.
 pub data Term { gloss: [F64; gloss_knots], color: ColorCurve, balance: [F64; balance_knots] }
+
+// The largest value that the term takes anywhere.
+pub fn Term.peak(self) -> F64 { peak_of(@gloss) * peak_of(@color) * peak_of(@balance) }
+
+// Gives the curves the same peak, which keeps each in the middle of the rounding scale's range.
+// Their product doesn't change.
+pub fn Term.even_out(edit self) {
+  peak = @peak().cbrt()
+  if peak == 0.0 { return }
+  rescale(edit @gloss, peak)
+  rescale(edit @color, peak)
+  rescale(edit @balance, peak)
+}
+
+fn peak_of(curve: [F64]) -> F64 { curve.max() else panic("a curve has knots") }
+
+fn rescale(edit curve: [F64], peak: F64) {
+  factor = peak / peak_of(curve)
+  for edit knot in curve { knot *= factor }
+}

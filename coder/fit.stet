@@ -1,0 +1,179 @@
+// Fits terms by alternating least squares: each curve in turn becomes the best that it can be,
+// given all the others. This module only proposes terms, and the encoder decides which to keep.
+
+import arrays
+import math
+import random
+import ./log_scale
+import ./moments { Grid, Moments, add_scaled, empty_grid, pair_product }
+import ./solver { Quadratic }
+import ./term {
+  Term, gloss_knots, spread_knots, color_knots, balance_knots, color_start, balance_start,
+  term_size,
+}
+
+// Two light costs keep a term tame where the measurements leave it free. Each is a share of the
+// current squared error, so they fade as the fit becomes exact.
+//
+// The first is for a jump between neighboring knots. The second is for the term's mean square,
+// relative to `Moments.ceilings`. Without it, peaks in two curves that no measurement sees together
+// can multiply into a glint that's hundreds of times too bright.
+const jump_cost = 0.001
+const brightness_cost = 0.1
+
+// A sweep refits every term once. With many terms, each new one disturbs the others less.
+fn sweeps_for(term_count: Size) -> Int { (320 / term_count).clamp(4, 30) }
+
+const seed_refits = 4
+const rounding_sweeps = 2
+
+// A term with values x. `product` is Ax, and `rounded` is current only after a :round step.
+data Member { term: Term, product: Grid, rounded: [u8; term_size] = [0; term_size] }
+
+pub type Fit {
+  members: List<Member>,
+  residual: Grid,  // b - Ax for the sum of the members, so it's positive where they fall short.
+}
+
+// What to do with a curve's best knots. Rounding them at once lets each later curve make up for it.
+type Step = overshoot | round
+
+pub fn Fit.new(moments: Moments) -> Fit { Fit { members: [], residual: moments.target } }
+
+// Adds a term, refits all of them, and returns them rounded, end to end. Returns none if one of
+// them could then be left out without raising the error.
+pub fn Fit.grow(edit self, moments: Moments, edit rng: random.Rng) -> List<u8>? {
+  var newest = Member { term: seed(edit rng), product: empty_grid() }
+  error = @squared_error(moments)
+  for _ in 0..seed_refits { newest.refit(moments, edit @residual, error, :overshoot) }
+  @members.push(newest)
+  for _ in 0..sweeps_for(@members.size) {
+    for edit member in @members {
+      if member.term.peak() == 0.0 { member.term = seed(edit rng) }
+    }
+
+    @sweep(moments, :overshoot)
+  }
+
+  for _ in 0..rounding_sweeps { @sweep(moments, :round) }
+  if not @members.all(member => member.gain(@residual) > 0.0) { return none }
+  @members.flat_map(member => copy member.rounded[..])
+}
+
+fn Fit.sweep(edit self, moments: Moments, step: Step) {
+  error = @squared_error(moments)
+  for edit member in @members { member.refit(moments, edit @residual, error, step) }
+}
+
+// It's kept above 0, since the costs have to decide the free knots even in an exact fit.
+fn Fit.squared_error(self, moments: Moments) -> F64 {
+  explained = @members.sum(member => dot(member.term, moments.target) + dot(member.term, @residual))
+  max(moments.constant - explained, 1e-6 * moments.constant)
+}
+
+// How much the squared error would rise without this member.
+fn Member.gain(self, residual: Grid) -> F64 { 2.0 * dot(@term, residual) + dot(@term, @product) }
+
+fn dot(term: Term, grid: Grid) -> F64 { math.dot(term.color, along_color(term, grid)) }
+
+// Sums a grid's color curves, each weighted by the term's other two curves.
+simd fn along_color(term: Term, grid: Grid) -> [F64; color_knots] {
+  var sum = [0.0; color_knots]
+  for i in 0..gloss_knots {
+    for k in 0..balance_knots {
+      add_scaled(edit sum, grid[i * balance_knots + k], term.gloss[i] * term.balance[k])
+    }
+  }
+
+  sum
+}
+
+// A new term starts with a bump in each color, and its other curves then find where that helps.
+fn seed(edit rng: random.Rng) -> Term {
+  var color = [0.0; color_knots]
+  for channel in 0..3 {
+    (center, height) = (rng.float() * F64(spread_knots), rng.float().powi(2))
+    for j, edit knot in color.chunk(channel, spread_knots) {
+      knot = height / (1.0 + ((F64(j) - center) / 3.0).powi(2))
+    }
+  }
+
+  Term { gloss: [1.0; gloss_knots], color, balance: [1.0; balance_knots] }
+}
+
+// Takes the member out of the residual, improves each of its curves, and puts it back.
+simd fn Member.refit(edit self, moments: Moments, edit residual: Grid, error: F64, step: Step) {
+  for at, row in @product { add_scaled(edit residual[at], row, 1.0) }
+  edit term = @term
+  term.even_out()
+  sums = moments.given_color(term.color)
+  pulls = residual.map(row => math.dot(row, term.color))
+  per_knot = brightness_cost * error / F64(gloss_knots * color_knots * balance_knots)
+  costs = arrays.map(moments.ceilings(), ceiling => per_knot / (ceiling * ceiling))
+
+  var gloss = given_curve<gloss_knots>(
+    term.balance,
+    (p, r) => sums[p][r],
+    (i, k) => pulls[i * balance_knots + k],
+  )
+  others = squares(term.color) * squares(term.balance)
+  for i, cost in costs { gloss.matrix.diagonal[i] += cost * others }
+  gloss.smooth(term.gloss, gloss_knots, jump_cost * error)
+  improve(edit term.gloss, gloss, step, edit @rounded[..color_start])
+  gloss_cost = math.sum_of_pairs(costs, term.gloss, (cost, knot) => cost * knot * knot)
+
+  var balance = given_curve<balance_knots>(
+    term.gloss,
+    (r, p) => sums[p][r],
+    (k, i) => pulls[i * balance_knots + k],
+  )
+  balance.shrink(gloss_cost * squares(term.color))
+  balance.smooth(term.balance, balance_knots, jump_cost * error)
+  improve(edit term.balance, balance, step, edit @rounded[balance_start..])
+
+  var color = Quadratic { matrix: moments.given_shape(term), target: along_color(term, residual) }
+  color.shrink(gloss_cost * squares(term.balance))
+  color.smooth(term.color, spread_knots, jump_cost * error)
+  improve(edit term.color, color, step, edit @rounded[color_start..balance_start])
+
+  moments.multiply(term, edit @product)
+  for at, row in @product { add_scaled(edit residual[at], row, -1.0) }
+}
+
+fn squares(curve: [F64]) -> F64 { math.dot(curve, curve) }
+
+// The error as a function of the gloss or the balance curve, given the other. Each closure takes
+// an index along the free curve, and then one along the other: of pairs for `sum`, and of knots for
+// `pull`.
+inline fn given_curve<n>(
+  other: [F64],
+  sum: fn(Int, Int) -> F64,
+  pull: fn(Int, Int) -> F64,
+) -> Quadratic<n> {
+  var problem = Quadratic<n>.zero()
+  for pair in 0..2 * other.size - 1 {
+    share = pair_product(other, pair)
+    for i in 0..n { problem.matrix.diagonal[i] += share * sum(2 * i, pair) }
+    for i in 0..n - 1 { problem.matrix.beside[i] += share * sum(2 * i + 1, pair) }
+  }
+
+  for k, knot in other {
+    for i in 0..n { problem.target[i] += knot * pull(i, k) }
+  }
+
+  problem
+}
+
+fn improve<n>(edit curve: [F64; n], problem: Quadratic<n>, step: Step, edit rounded: [u8]) {
+  best = problem.minimize()
+  match step {
+    // Similar terms hand work to each other slowly, and going past the best knots speeds that up.
+    :overshoot => for i, knot in best {
+      curve[i] = (knot + 0.6 * (knot - curve[i])).clamp(0.7 * knot, 1.4 * knot)
+    }
+    :round => {
+      log_scale.round(best, problem.matrix.diagonal, edit rounded)
+      for i in 0..n { curve[i] = log_scale.knot_of(rounded, i) }
+    }
+  }
+}

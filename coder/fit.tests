@@ -1,0 +1,37 @@
+import ./material { from_terms }
+import ./measurements { Point, error_of }
+import ./angles { Position }
+
+// Two products: a red one that fades away from the mirror, and a blue one that grows with spread.
+fn two_products() -> List<Point> {
+  var rng = random.new(1)
+  List.filled_by(2000, _ => {
+    (gloss, spread, balance) = (F32(rng.float()), F32(rng.float()), F32(rng.float()))
+    (red, blue) = (20.0 * (-6.0 * gloss).exp(), (0.2 + spread) * (0.5 + balance))
+    Point {
+      position: Position { gloss, spread, balance },
+      reflectance: [red + 0.1 * blue, 0.5 * (red + blue), 0.1 * red + blue],
+    }
+  })
+}
+
+test "two terms fit a sum of two products, and the fit knows its error after rounding" {
+  points = two_products()
+  sums = moments.of(points, 0.01)
+  var fit = Fit(sums), rng = random.new(0), errors = List<F64>()
+  for count in 1..=2 {
+    terms = fit.grow(sums, edit rng) else panic("a term didn't help")
+    error = error_of(from_terms(terms), points, 0.01)
+    expect terms.size == count * term_size
+    expect (fit.squared_error(sums) / 6000.0).sqrt().is_near(error, 1e-6)
+    errors.push(error)
+  }
+
+  expect errors[0] > 0.1 and errors[1] < 0.01
+}
+
+test "no term is proposed for a black table" {
+  sums = moments.of(two_products().map(point => Point { ..point, reflectance: [0.0; 3] }), 0.01)
+  var fit = Fit(sums), rng = random.new(0)
+  expect fit.grow(sums, edit rng) is none
+}
