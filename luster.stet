@@ -1,15 +1,70 @@
 // Packs a table of measured shine into a few nonnegative curves that a renderer looks up directly.
+//
+//     encoding = luster.encode(rows, 1024)
+//     material = luster.decode(encoding.bytes)
+//     [red, green, blue] = material.reflectance(light, view)
 
 pub module
 
 import ./coder/angles
 import ./coder/container
 import ./coder/material
+import ./coder/measurements
+import ./coder/selection
+import ./coder/term { term_size }
 
 pub type Direction = angles.Direction
-pub type Material = material.Material
 pub type Rgb = material.Rgb
+pub type Row = measurements.Row
+pub type NoiseFloor = measurements.NoiseFloor
+pub type Material = material.Material
+pub type BadRow = measurements.BadRow
 pub type Damaged = container.Damaged
+
+// The size of an encoding with one term.
+pub const min_budget = container.overhead + term_size
+
+pub type CannotEncode = budget_too_small | nothing_measured
+
+CannotEncode is Shown {
+  fn text(self) -> Text {
+    match self {
+      :budget_too_small => "the budget is under {min_budget} bytes, so not even one term fits"
+      :nothing_measured => "the table has no measured rows"
+    }
+  }
+}
+
+pub data Encoding {
+  bytes: List<u8>,
+
+  // The error after rounding with no terms, with one, and so on. Each is the root mean square of
+  // (decoded - measured) / (measured + noise_floor), over each color of each measured row.
+  errors: List<F64> where not it.is_empty(),
+}
+
+pub fn Encoding.term_count(self) -> Size { @errors.size - 1 }
+
+// The error of `bytes`. 0.02 means that a value is typically off by 2%.
+pub fn Encoding.error(self) -> F64 { @errors[@term_count()] }
+
+// Encodes a table in at most `budget` bytes. Its rows needn't be on a grid, or in any order. It
+// stops short of the budget if it can't find another term that lowers the error.
+pub fn encode(rows: [Row], budget: Int, noise_floor: NoiseFloor = 0.01) -> Encoding
+    fails BadRow | CannotEncode {
+  claim if succeeds { result.bytes.size <= budget }
+  claim if succeeds { result.bytes.size == 8 + 128 * result.term_count() }
+  claim if succeeds {
+    every n in 1..result.errors.size { result.errors[n] < result.errors[n - 1] }
+  }
+
+  if budget < min_budget { fail CannotEncode.budget_too_small }
+  measurements.validate(rows)
+  points = measurements.rearrange(rows)
+  if points.is_empty() { fail CannotEncode.nothing_measured }
+  kept = selection.select(points, (budget - container.overhead) / term_size, noise_floor)
+  Encoding { bytes: container.wrap(kept.terms), errors: kept.errors }
+}
 
 // Reads encoded bytes. It only expands the curves, and never rebuilds the table.
 pub fn decode(bytes: [u8]) -> Material fails Damaged {

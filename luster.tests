@@ -1,3 +1,41 @@
+import arrays
+import random
+
+// A highlight over a body whose color changes with the angle between the light and the viewer.
+fn shine(light: Direction, view: Direction) -> Rgb {
+  halfway =
+    Direction.of(light.x + view.x, light.y + view.y, light.z + view.z) else panic("opposite")
+  highlight = 30.0 * halfway.z.powi(60)
+  cosine = light.x * view.x + light.y * view.y + light.z * view.z
+  [highlight + 0.2 + 0.1 * cosine, highlight + 0.2, highlight + 0.2 - 0.1 * cosine]
+}
+
+fn scattered_rows(seed: Int, count: Size) -> List<Row> {
+  var rng = random.new(seed)
+  List.filled_by(count, _ => {
+    light = Direction.from_degrees(85.0 * rng.float(), 360.0 * rng.float())
+    view = Direction.from_degrees(85.0 * rng.float(), 360.0 * rng.float())
+    Row { light, view, reflectance: shine(light, view) }
+  })
+}
+
+fn plain_error(bytes: [u8], rows: [Row], noise_floor: F32 = 0.01) -> F64 {
+  decoded = decode(bytes)
+  var squares = 0.0, count = 0.0
+  for row in rows {
+    measured = row.reflectance else continue
+    for channel, value in decoded.reflectance(row.light, row.view) {
+      truth = F64(measured[channel])
+      squares += ((F64(value) - truth) / (truth + F64(noise_floor))).powi(2)
+      count += 1.0
+    }
+  }
+
+  (squares / count).sqrt()
+}
+
+fn room_for(terms: Int) -> Int { 8 + 128 * terms }
+
 test "a term that's written by hand" {
   // The gloss is 2 and the balance is 1/4, everywhere. Each color is half of the one before.
   gloss = concat([[132, 0], [0; 40]])
@@ -5,4 +43,95 @@ test "a term that's written by hand" {
   balance = concat([[120, 0], [0; 10]])
   up = Direction.from_degrees(0.0, 0.0)
   expect decode(container.wrap(gloss + color + balance)).reflectance(up, up) == [0.5, 0.25, 0.125]
+}
+
+test "an encoding predicts angles that it never saw" {
+  encoding = encode(scattered_rows(1, 3000), room_for(3))
+  expect encoding.term_count() == 3
+  expect plain_error(encoding.bytes, scattered_rows(2, 3000)) < 0.03
+}
+
+test "terms are added until the budget runs out, and each lowers the error of the bytes" {
+  rows = scattered_rows(1, 500)
+  errors = encode(rows, room_for(3)).errors
+  expect errors.size == 4
+  for count in 1..=3 {
+    bytes = encode(rows, room_for(count + 1) - 1).bytes
+    expect bytes.size == room_for(count)
+    expect plain_error(bytes, rows).is_near(errors[count], 1e-12)
+    expect errors[count] < errors[count - 1]
+  }
+}
+
+test "a plain table leaves most of a huge budget unused" {
+  rows = scattered_rows(1, 500).map(row => Row { ..row, reflectance: [0.3, 0.2, 0.0] })
+  encoding = encode(rows, Int.max_value())
+  expect encoding.errors[1] < 0.001 and encoding.term_count() < 8
+}
+
+test "a black table needs no terms" {
+  rows = scattered_rows(1, 50).map(row => Row { ..row, reflectance: [0.0; 3] })
+  encoding = encode(rows, 4096)
+  expect encoding.bytes.size == 8 and encoding.errors == [0.0]
+  expect plain_error(encoding.bytes, rows) == 0.0
+}
+
+test "unmeasured rows don't change a byte" {
+  measured = scattered_rows(1, 300)
+  below = Direction.from_degrees(150.0, 0.0)
+  var mixed: List<Row> = [Row { light: below, view: below, reflectance: none }]
+  for i, row in scattered_rows(2, 300) {
+    mixed.extend([measured[i], Row { ..row, reflectance: none }])
+  }
+
+  expect encode(mixed, room_for(2)) == encode(measured, room_for(2))
+}
+
+test "a table with its lights and viewers swapped has the same bytes" {
+  rows = scattered_rows(1, 300)
+  swapped = rows.map(row => Row { ..row, light: row.view, view: row.light })
+  expect encode(swapped, room_for(1)) == encode(rows, room_for(1))
+}
+
+test "one measurement of any size sets the color everywhere" {
+  size = each(F32(1e-20), 1.0, 1e28)
+  row = Row { ..scattered_rows(1, 1)[0], reflectance: [size, size / 2.0, size / 4.0] }
+  bytes = encode([row], room_for(1), size / 100.0).bytes
+  elsewhere = scattered_rows(2, 100).map(other => Row { ..other, reflectance: row.reflectance })
+  expect plain_error(bytes, [row], size / 100.0) < 0.01
+  expect plain_error(bytes, elsewhere, size / 100.0) < 0.05
+}
+
+// With so few angles, rows often repeat, disagree, or lie on the horizon.
+data OddRow { light: u8, view: u8, azimuth: u8, powers: [i8; 3]? }
+type OddRows = List<OddRow> where it.size <= 12
+
+fn OddRow.row(self) -> Row {
+  Row {
+    light: Direction.from_degrees(F64(@light % 4) * 30.0, 0.0),
+    view: Direction.from_degrees(F64(@view % 4) * 30.0, F64(@azimuth % 4) * 90.0),
+    reflectance: @powers.map(powers => arrays.map(powers, power => {
+      if power == 1 { F32(0) } else { min(F32(power).exp2(), 1e28) }
+    })),
+  }
+}
+
+test "an odd table's error is that of its bytes" (odd: OddRows, noise_floor: NoiseFloor) {
+  rows = odd.map(each_row => each_row.row())
+  if rows.all(row => row.reflectance is none) {
+    expect encode(rows, room_for(1), noise_floor) fails CannotEncode.nothing_measured
+    return
+  }
+
+  encoding = encode(rows, room_for(1), noise_floor)
+  expect 0.0 <= encoding.error() <= 1.0 + 1e-12
+  expect plain_error(encoding.bytes, rows, noise_floor).is_near(encoding.error(), 1e-12)
+}
+
+test "what can't be encoded is refused" {
+  rows = scattered_rows(1, 2)
+  expect encode(rows, each(Int.min_value(), 0, 135)) fails CannotEncode.budget_too_small
+  expect encode([], 136) fails CannotEncode.nothing_measured
+  negative = Row { ..rows[1], reflectance: [-1.0; 3] }
+  expect encode([rows[0], negative], 136) fails BadRow.bad_reflectance(1)
 }

@@ -1,7 +1,6 @@
 // Fits terms by alternating least squares: each curve in turn becomes the best that it can be,
 // given all the others. This module only proposes terms, and the encoder decides which to keep.
 
-import arrays
 import math
 import random
 import ./log_scale
@@ -12,12 +11,10 @@ import ./term {
   term_size,
 }
 
-// Two light costs keep a term tame where the measurements leave it free. Each is a share of the
-// current squared error, so they fade as the fit becomes exact.
-//
-// The first is for a jump between neighboring knots. The second is for the term's mean square,
-// relative to `Moments.ceilings`. Without it, peaks in two curves that no measurement sees together
-// can multiply into a glint that's hundreds of times too bright.
+// Two light costs, in `Fit.cost_unit`s, keep a term tame where the measurements leave it free. The
+// first is for a jump between neighboring knots. The second is for the term's brightness. Without
+// it, peaks in two curves that no measurement sees together can multiply into a glint that's
+// hundreds of times too bright.
 const jump_cost = 0.001
 const brightness_cost = 0.1
 
@@ -43,13 +40,13 @@ pub fn Fit.new(moments: Moments) -> Fit { Fit { members: [], residual: moments.t
 // Adds a term, refits all of them, and returns them rounded, end to end. Returns none if one of
 // them could then be left out without raising the error.
 pub fn Fit.grow(edit self, moments: Moments, edit rng: random.Rng) -> List<u8>? {
-  var newest = Member { term: seed(edit rng), product: empty_grid() }
-  error = @squared_error(moments)
-  for _ in 0..seed_refits { newest.refit(moments, edit @residual, error, :overshoot) }
+  var newest = Member { term: seed(moments, edit rng), product: empty_grid() }
+  cost_unit = @cost_unit(moments)
+  for _ in 0..seed_refits { newest.refit(moments, edit @residual, cost_unit, :overshoot) }
   @members.push(newest)
   for _ in 0..sweeps_for(@members.size) {
     for edit member in @members {
-      if member.term.peak() == 0.0 { member.term = seed(edit rng) }
+      if member.term.peak() == 0.0 { member.term = seed(moments, edit rng) }
     }
 
     @sweep(moments, :overshoot)
@@ -61,14 +58,20 @@ pub fn Fit.grow(edit self, moments: Moments, edit rng: random.Rng) -> List<u8>? 
 }
 
 fn Fit.sweep(edit self, moments: Moments, step: Step) {
-  error = @squared_error(moments)
-  for edit member in @members { member.refit(moments, edit @residual, error, step) }
+  cost_unit = @cost_unit(moments)
+  for edit member in @members { member.refit(moments, edit @residual, cost_unit, step) }
 }
 
-// It's kept above 0, since the costs have to decide the free knots even in an exact fit.
+// The costs follow the squared error, so that they fade as the fit improves. They stay above 0, to
+// decide the free knots even in an exact fit. Past a few terms their total stops growing, or it
+// would outweigh what another term can gain.
+fn Fit.cost_unit(self, moments: Moments) -> F64 {
+  max(@squared_error(moments), 1e-6 * moments.constant) * 3.0 / F64(max(@members.size, 3))
+}
+
 fn Fit.squared_error(self, moments: Moments) -> F64 {
   explained = @members.sum(member => dot(member.term, moments.target) + dot(member.term, @residual))
-  max(moments.constant - explained, 1e-6 * moments.constant)
+  moments.constant - explained
 }
 
 // How much the squared error would rise without this member.
@@ -89,7 +92,7 @@ simd fn along_color(term: Term, grid: Grid) -> [F64; color_knots] {
 }
 
 // A new term starts with a bump in each color, and its other curves then find where that helps.
-fn seed(edit rng: random.Rng) -> Term {
+fn seed(moments: Moments, edit rng: random.Rng) -> Term {
   var color = [0.0; color_knots]
   for channel in 0..3 {
     (center, height) = (rng.float() * F64(spread_knots), rng.float().powi(2))
@@ -98,49 +101,51 @@ fn seed(edit rng: random.Rng) -> Term {
     }
   }
 
-  Term { gloss: [1.0; gloss_knots], color, balance: [1.0; balance_knots] }
+  Term { gloss: [moments.brightest(); gloss_knots], color, balance: [1.0; balance_knots] }
 }
 
 // Takes the member out of the residual, improves each of its curves, and puts it back.
-simd fn Member.refit(edit self, moments: Moments, edit residual: Grid, error: F64, step: Step) {
+simd fn Member.refit(edit self, moments: Moments, edit residual: Grid, cost_unit: F64, step: Step) {
   for at, row in @product { add_scaled(edit residual[at], row, 1.0) }
   edit term = @term
   term.even_out()
   sums = moments.given_color(term.color)
   pulls = residual.map(row => math.dot(row, term.color))
-  per_knot = brightness_cost * error / F64(gloss_knots * color_knots * balance_knots)
-  costs = arrays.map(moments.ceilings(), ceiling => per_knot / (ceiling * ceiling))
+  weights = moments.brightness_weights()
+  color_cost = brightness_cost * cost_unit * squares(term.color, weights.color)
 
   var gloss = given_curve<gloss_knots>(
     term.balance,
     (p, r) => sums[p][r],
     (i, k) => pulls[i * balance_knots + k],
   )
-  others = squares(term.color) * squares(term.balance)
-  for i, cost in costs { gloss.matrix.diagonal[i] += cost * others }
-  gloss.smooth(term.gloss, gloss_knots, jump_cost * error)
+  gloss.shrink(weights.gloss, color_cost * squares(term.balance, weights.balance))
+  gloss.smooth(term.gloss, gloss_knots, jump_cost * cost_unit)
   improve(edit term.gloss, gloss, step, edit @rounded[..color_start])
-  gloss_cost = math.sum_of_pairs(costs, term.gloss, (cost, knot) => cost * knot * knot)
+  gloss_squares = squares(term.gloss, weights.gloss)
 
   var balance = given_curve<balance_knots>(
     term.gloss,
     (r, p) => sums[p][r],
     (k, i) => pulls[i * balance_knots + k],
   )
-  balance.shrink(gloss_cost * squares(term.color))
-  balance.smooth(term.balance, balance_knots, jump_cost * error)
+  balance.shrink(weights.balance, color_cost * gloss_squares)
+  balance.smooth(term.balance, balance_knots, jump_cost * cost_unit)
   improve(edit term.balance, balance, step, edit @rounded[balance_start..])
 
   var color = Quadratic { matrix: moments.given_shape(term), target: along_color(term, residual) }
-  color.shrink(gloss_cost * squares(term.balance))
-  color.smooth(term.color, spread_knots, jump_cost * error)
+  shape_cost = brightness_cost * cost_unit * gloss_squares * squares(term.balance, weights.balance)
+  color.shrink(weights.color, shape_cost)
+  color.smooth(term.color, spread_knots, jump_cost * cost_unit)
   improve(edit term.color, color, step, edit @rounded[color_start..balance_start])
 
   moments.multiply(term, edit @product)
   for at, row in @product { add_scaled(edit residual[at], row, -1.0) }
 }
 
-fn squares(curve: [F64]) -> F64 { math.dot(curve, curve) }
+fn squares(curve: [F64], weights: [F64]) -> F64 {
+  math.sum_of_pairs(curve, weights, (knot, weight) => weight * knot * knot)
+}
 
 // The error as a function of the gloss or the balance curve, given the other. Each closure takes
 // an index along the free curve, and then one along the other: of pairs for `sum`, and of knots for

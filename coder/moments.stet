@@ -5,6 +5,7 @@
 // A point only touches the corners of its cell, so A only links a knot to its neighbors. A place
 // with no points adds nothing to either.
 
+import arrays
 import math
 import parallel
 import ./angles { Unit, locate }
@@ -30,6 +31,9 @@ pub type Moments {
   bands: List<Band<color_knots>>,
   pub readonly target: Grid,  // b
   pub readonly constant: F64 = 0.0,
+
+  // For each knot of each curve, about how many points touch it.
+  coverage: Term = Term.filled(0.0),
 
   // The brightest measurement between each gloss knot and the next, plus the noise floor.
   peaks: [F64; gloss_knots] = [0.0; gloss_knots],
@@ -57,7 +61,10 @@ fn Moments.add(edit self, point: Point, noise_floor: NoiseFloor) {
   gloss = corners_of(point.position.gloss, gloss_knots)
   spread = corners_of(point.position.spread, spread_knots)
   balance = corners_of(point.position.balance, balance_knots)
+  gloss.cover(edit @coverage.gloss)
+  balance.cover(edit @coverage.balance)
   for channel, measured in point.reflectance {
+    spread.cover(edit @coverage.color.chunk(channel, spread_knots))
     weight = weight_of(measured, noise_floor)
     @peaks[gloss.first] = max(@peaks[gloss.first], F64(measured) + F64(noise_floor))
     @constant += weight * F64(measured) * F64(measured)
@@ -94,6 +101,11 @@ inline fn corners_of(coordinate: Unit, knots: u8) -> Corners {
   Corners { first, knots: [near, far], pairs: [near * near, near * far, far * far] }
 }
 
+inline fn Corners.cover(self, edit coverage: [F64]) {
+  coverage[@first] += @pairs[0]
+  coverage[@first + 1] += @pairs[2]
+}
+
 simd fn Moments.merge(edit self, other: Moments) {
   for i, band in other.bands {
     add_scaled(edit @bands[i].diagonal, band.diagonal, 1.0)
@@ -102,20 +114,31 @@ simd fn Moments.merge(edit self, other: Moments) {
 
   for i, target in other.target { add_scaled(edit @target[i], target, 1.0) }
   for i, peak in other.peaks { @peaks[i] = max(@peaks[i], peak) }
+  for i, count in other.coverage.gloss { @coverage.gloss[i] += count }
+  for j, count in other.coverage.color { @coverage.color[j] += count }
+  for k, count in other.coverage.balance { @coverage.balance[k] += count }
   @constant += other.constant
 }
 
-// For each gloss knot, the brightest measurement that's at least that far from the mirror
-// direction. Past the last measurement, it stays level.
-pub fn Moments.ceilings(self) -> [F64; gloss_knots] {
-  var brightest = @peaks.last_where(peak => peak > 0.0) else panic("there's at least one point")
-  var ceilings = [0.0; gloss_knots]
-  for i in reverse 0..gloss_knots {
-    brightest = max(brightest, @peaks[max(i - 1, 0)])
-    ceilings[i] = brightest
+pub fn Moments.brightest(self) -> F64 { @peaks.max() else panic("a curve has knots") }
+
+// Weights for the square of each knot. A term's three weighted sums multiply to its mean square,
+// relative to the brightest measurement that's at least as far from the mirror direction. A knot
+// that no point touches has no weight.
+pub fn Moments.brightness_weights(self) -> Term {
+  var weights = Term {
+    gloss: arrays.map(@coverage.gloss, count => min(count, 1.0) / F64(gloss_knots)),
+    color: arrays.map(@coverage.color, count => min(count, 1.0) / F64(color_knots)),
+    balance: arrays.map(@coverage.balance, count => min(count, 1.0) / F64(balance_knots)),
   }
 
-  ceilings
+  var brightest = 0.0
+  for i in reverse 0..gloss_knots {
+    brightest = max(brightest, @peaks[max(i - 1, 0)])
+    if weights.gloss[i] > 0.0 { weights.gloss[i] /= brightest * brightest }
+  }
+
+  weights
 }
 
 // Sets `product` to Ax, for a term's values x.

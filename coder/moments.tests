@@ -16,12 +16,7 @@ pub fn random_points(edit rng: random.Rng, count: Size) -> List<Point> {
 }
 
 pub fn random_term(edit rng: random.Rng) -> Term {
-  var term = Term {
-    gloss: [0.0; gloss_knots],
-    color: [0.0; color_knots],
-    balance: [0.0; balance_knots],
-  }
-
+  var term = Term.filled(0.0)
   for edit knot in term.gloss { knot = rng.float() }
   for edit knot in term.color { knot = rng.float() }
   for edit knot in term.balance { knot = rng.float() }

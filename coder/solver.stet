@@ -8,9 +8,9 @@ pub data Quadratic<n> { matrix: Band<n>, target: [F64; n] }
 
 pub fn Quadratic.zero() -> Quadratic<n> { Quadratic { matrix: Band<n>.zero(), target: [0.0; n] } }
 
-// Adds a cost for the square of each knot.
-pub fn Quadratic.shrink(edit self, strength: F64) {
-  for edit entry in @matrix.diagonal { entry += strength }
+// Adds a cost for the weighted square of each knot.
+pub fn Quadratic.shrink(edit self, weights: [F64; n], strength: F64) {
+  for i, weight in weights { @matrix.diagonal[i] += strength * weight }
 }
 
 // Adds a cost for each relative jump between neighbors, so that a knot with no measurements near it

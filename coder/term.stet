@@ -21,6 +21,10 @@ pub type ColorCurve = [F64; color_knots]
 // A term as it's being fitted.
 pub data Term { gloss: [F64; gloss_knots], color: ColorCurve, balance: [F64; balance_knots] }
 
+pub fn Term.filled(knot: F64) -> Term {
+  Term { gloss: [knot; gloss_knots], color: [knot; color_knots], balance: [knot; balance_knots] }
+}
+
 // The largest value that the term takes anywhere.
 pub fn Term.peak(self) -> F64 { peak_of(@gloss) * peak_of(@color) * peak_of(@balance) }
 
