@@ -1,0 +1,46 @@
+// Measures a made-up pearl, encodes it, and draws pearls.ppm. The top row is the pearl itself, and
+// the bottom row is looked up in the encoded bytes.
+
+import io
+import luster { Material }
+import ./pearl
+import ./render
+
+const budget = 1024
+const tile = 240  // Pixels across one pearl's square.
+const lamp_turns = [15.0, 50.0, 85.0, 120.0]
+
+fn main() {
+  rows = pearl.measure(45, 0.01)
+  encoding = luster.encode(rows, budget)
+  Console.print("{rows.size.with_commas()} rows became {encoding.bytes.size} bytes")
+  Console.print("terms  error")
+  for count, error in encoding.errors {
+    Console.print("{count}" + "{(100.0 * error).to_fixed(2)}%".pad_start(11))
+  }
+
+  io.save("pearls.ppm", picture(luster.decode(encoding.bytes)))
+  Console.print("wrote pearls.ppm")
+}
+
+fn picture(material: Material) -> List<u8> {
+  var bytes = copy "P6 {lamp_turns.size * tile} {2 * tile} 255\n".bytes
+  for row in 0..2 * tile {
+    for turn in lamp_turns {
+      for column in 0..tile {
+        bytes.extend(render.pixel(across(column), -across(row % tile), turn, (light, view) => {
+          if row < tile {
+            pearl.reflectance(light, view)
+          } else {
+            material.reflectance(light, view)
+          }
+        }))
+      }
+    }
+  }
+
+  bytes
+}
+
+// Runs from -1.1 to 1.1 over a tile, which leaves a margin around the pearl.
+fn across(pixel: Int) -> F32 { 2.2 * (F32(pixel) + 0.5) / F32(tile) - 1.1 }

@@ -1,0 +1,33 @@
+import luster { Direction }
+import random
+
+test "the encoded pearl looks like the real one" {
+  material = luster.decode(luster.encode(pearl.measure(30, 0.01), budget).bytes)
+  var total_miss = 0, count = 0
+  for turn in lamp_turns {
+    for row in 0..tile by 6 {
+      for column in 0..tile by 6 {
+        (x, y) = (across(column), across(row))
+        decoded = render.pixel(x, y, turn, (light, view) => material.reflectance(light, view))
+        for channel, level in render.pixel(x, y, turn, pearl.reflectance) {
+          total_miss += (Int(level) - Int(decoded[channel])).abs()
+          count += 1
+        }
+      }
+    }
+  }
+
+  // On average, a pixel is off by under half of one level in 255.
+  expect 2 * total_miss < count
+}
+
+// Without the fit's cost for brightness, some of these are hundreds of times too bright.
+test "there's no glint near the horizon, where nothing was measured" {
+  material = luster.decode(luster.encode(pearl.measure(18, 0.03), 520).bytes)
+  var rng = random.new(1)
+  for _ in 0..5000 {
+    light = Direction.from_degrees(85.0 + 5.0 * rng.float(), 0.0)
+    view = Direction.from_degrees(80.0 + 10.0 * rng.float(), 180.0 * rng.float())
+    expect material.reflectance(light, view)[1] < 5.0 * pearl.reflectance(light, view)[1]
+  }
+}
