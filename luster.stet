@@ -53,7 +53,7 @@ pub fn Encoding.error(self) -> F64 { @errors[@term_count()] }
 pub fn encode(rows: [Row], budget: Int, noise_floor: NoiseFloor = 0.01) -> Encoding
     fails BadRow | CannotEncode {
   claim if succeeds { result.bytes.size <= budget }
-  claim if succeeds { result.bytes.size == 8 + 128 * result.term_count() }
+  claim if succeeds { result.bytes.size == 8 + 126 * result.term_count() }
   claim if succeeds {
     every n in 1..result.errors.size { result.errors[n] < result.errors[n - 1] }
   }

@@ -34,13 +34,13 @@ fn plain_error(bytes: [u8], rows: [Row], noise_floor: F32 = 0.01) -> F64 {
   (squares / count).sqrt()
 }
 
-fn room_for(terms: Int) -> Int { 8 + 128 * terms }
+fn room_for(terms: Int) -> Int { 8 + 126 * terms }
 
 test "a term that's written by hand" {
   // The gloss is 2 and the balance is 1/4, everywhere. Each color is half of the one before.
   gloss = concat([[132, 0], [0; 40]])
   color = concat([[128, 255], [0; 24], [8; 24], [16; 24]])
-  balance = concat([[120, 0], [0; 10]])
+  balance = concat([[120, 0], [0; 8]])
   up = Direction.from_degrees(0.0, 0.0)
   expect decode(container.wrap(gloss + color + balance)).reflectance(up, up) == [0.5, 0.25, 0.125]
 }
@@ -130,8 +130,8 @@ test "an odd table's error is that of its bytes" (odd: OddRows, noise_floor: Noi
 
 test "what can't be encoded is refused" {
   rows = scattered_rows(1, 2)
-  expect encode(rows, each(Int.min_value(), 0, 135)) fails CannotEncode.budget_too_small
-  expect encode([], 136) fails CannotEncode.nothing_measured
+  expect encode(rows, each(Int.min_value(), 0, 133)) fails CannotEncode.budget_too_small
+  expect encode([], 134) fails CannotEncode.nothing_measured
   negative = Row { ..rows[1], reflectance: [-1.0; 3] }
-  expect encode([rows[0], negative], 136) fails BadRow.bad_reflectance(1)
+  expect encode([rows[0], negative], 134) fails BadRow.bad_reflectance(1)
 }

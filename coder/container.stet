@@ -2,7 +2,7 @@
 //
 //   3 bytes    "LUS"
 //   1 byte     the format's version, which is 1
-//   128 bytes  for each term (term.stet)
+//   126 bytes  for each term (term.stet)
 //   4 bytes    the CRC-32 of all the above, lowest byte first
 
 must not panic

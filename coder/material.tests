@@ -28,10 +28,10 @@ fn plain_reflectance(terms: [u8], light: Direction, view: Direction, channel: In
   cross = (ly * vz - lz * vy).hypot(lz * vx - lx * vz).hypot(lx * vy - ly * vx)
   between = cross.atan2(lx * vx + ly * vy + lz * vz)
   var sum = 0.0
-  for rounded in terms.chunks(128) {
+  for rounded in terms.chunks(126) {
     sum += plain_curve(rounded, 0, 40, (from_normal / 2.0).tan().sqrt())
       * plain_curve(rounded[42..], 24 * channel, 24, (between / 4.0).tan())
-      * plain_curve(rounded[116..], 0, 10, (min(lz, vz) / max(lz, vz)).sqrt())
+      * plain_curve(rounded[116..], 0, 8, (min(lz, vz) / max(lz, vz)).sqrt())
   }
 
   sum
@@ -45,8 +45,8 @@ test "a lookup matches the plain version" (seed: u32) {
   // With similar sizes, no term can hide behind another.
   for index in 0..count {
     for start in [0, 42, 116] {
-      terms[index * 128 + start] = u8(128 + rng.below(4))
-      terms[index * 128 + start + 1] = u8(rng.below(16))
+      terms[index * 126 + start] = u8(128 + rng.below(4))
+      terms[index * 126 + start + 1] = u8(rng.below(16))
     }
   }
 

@@ -14,8 +14,8 @@ pub data Selection { terms: List<u8>, errors: List<F64> }
 // A proposal can fail by bad luck in its seed, so it takes this many in a row to stop.
 const max_misses = 6
 
-pub fn select(points: [Point], max_terms: Size, noise_floor: NoiseFloor) -> Selection {
-  require not points.is_empty()
+pub fn select(points: [Point], max_terms: Int, noise_floor: NoiseFloor) -> Selection {
+  require not points.is_empty(), max_terms >= 0
 
   claim result.terms.size == (result.errors.size - 1) * term_size
   claim result.errors.size - 1 <= max_terms

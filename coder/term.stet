@@ -9,11 +9,13 @@ import ./log_scale
 pub const gloss_knots = 40
 pub const spread_knots = 24
 pub const color_knots = 3 * spread_knots
-pub const balance_knots = 10
+pub const balance_knots = 8
 
 // A rounded term is its gloss curve, its color curve and its balance curve, at these offsets.
 pub const color_start = log_scale.header_size + gloss_knots
 pub const balance_start = color_start + log_scale.header_size + color_knots
+
+// This is 126, so with the container, a budget of 512 holds 4 terms and one of 1024 holds 8.
 pub const term_size = balance_start + log_scale.header_size + balance_knots
 
 pub type ColorCurve = [F64; color_knots]

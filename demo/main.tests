@@ -23,7 +23,7 @@ test "the encoded pearl looks like the real one" {
 
 // Without the fit's cost for brightness, some of these are hundreds of times too bright.
 test "there's no glint near the horizon, where nothing was measured" {
-  material = luster.decode(luster.encode(pearl.measure(18, 0.03), 520).bytes)
+  material = luster.decode(luster.encode(pearl.measure(18, 0.03), 512).bytes)
   var rng = random.new(1)
   for _ in 0..5000 {
     light = Direction.from_degrees(85.0 + 5.0 * rng.float(), 0.0)
