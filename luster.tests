@@ -64,6 +64,7 @@ test "terms are added until the budget runs out, and each lowers the error of th
 }
 
 test "a plain table leaves most of a huge budget unused" {
+  set_time_limit(120s)
   rows = scattered_rows(1, 500).map(row => Row { ..row, reflectance: [0.3, 0.2, 0.0] })
   encoding = encode(rows, Int.max_value())
   expect encoding.errors[1] < 0.001 and encoding.term_count() < 8

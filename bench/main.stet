@@ -1,8 +1,10 @@
 // Times the package on a table with a row for every degree.
 
-import luster { Direction }
+import luster { Direction, Rgb }
 import random
 import /demo/pearl
+
+const batch = 4000
 
 fn main() {
   rows = pearl.measure(90, 0.0)
@@ -18,21 +20,37 @@ fn main() {
   }
 }
 
+// Each sum is printed so that its lookups can't be optimized away.
 fn time_lookups(bytes: [u8]) {
-  var rng = random.new(1), sum = 0.0
+  var rng = random.new(1)
   directions =
-    List.filled_by(4000, _ => Direction.from_degrees(90.0 * rng.float(), 360.0 * rng.float()))
+    List.filled_by(2 * batch, _ => Direction.from_degrees(90.0 * rng.float(), 360.0 * rng.float()))
   start = Clock.monotonic()
   material = luster.decode(bytes)
-  decoded = Clock.monotonic()
-  for light in directions {
-    for view in directions { sum += F64(material.reflectance(light, view).sum()) }
+  Console.print("  decoded in {(Clock.monotonic() - start).micros()} us")
+  time_batches("one at a time", directions, (lights, views, edit out) => {
+    for i, edit value in out { value = material.reflectance(lights[i], views[i]) }
+  })
+
+  time_batches(
+    "in batches",
+    directions,
+    (lights, views, edit out) => material.reflectances(lights, views, edit out),
+  )
+}
+
+fn time_batches(
+  title: Str,
+  directions: [Direction],
+  look_up: fn([Direction], [Direction], edit [Rgb]),
+) {
+  var out = List<Rgb>.filled(batch, [0.0; 3]), sum = 0.0
+  start = Clock.monotonic()
+  for shift in 0..batch {
+    look_up(directions[..batch], directions[shift..shift + batch], edit out)
+    sum += out[shift][1]
   }
 
-  nanoseconds = (Clock.monotonic() - decoded).float_seconds() * 1e9 / F64(directions.size.pow(2))
-
-  // The sum is printed so that the lookups can't be optimized away.
-  Console.print(
-    "  decoded in {(decoded - start).micros()} us, {nanoseconds.to_fixed(1)} ns a lookup (sum {sum.to_fixed(0)})"
-  )
+  nanoseconds = (Clock.monotonic() - start).float_seconds() * 1e9 / F64(batch * batch)
+  Console.print("  {title}: {nanoseconds.to_fixed(1)} ns a lookup (sum {sum.to_fixed(3)})")
 }

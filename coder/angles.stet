@@ -61,33 +61,38 @@ const tiny: F32 = 1e-12
 // Each step is symmetric in the two directions, even in how it rounds.
 pub inline fn position_of(light: Direction, view: Direction) -> Position {
   (x, y, z) = (light.x + view.x, light.y + view.y, light.z + view.z)
-  (dx, dy, dz) = (gap(light.x, view.x), gap(light.y, view.y), gap(light.z, view.z))
   level_squared = x * x + y * y
   length = (level_squared + z * z).sqrt()
+  apart_squared =
+    gap_squared(light.x, view.x) + gap_squared(light.y, view.y) + gap_squared(light.z, view.z)
   Position {
     gloss: to_unit((level_squared.sqrt() / (length + z + tiny)).sqrt()),
-    spread: to_unit((dx * dx + dy * dy + dz * dz).sqrt() / (2.0 + length)),
+    spread: to_unit(apart_squared.sqrt() / (2.0 + length)),
     balance: to_unit(((min(light.z, view.z) + tiny) / (max(light.z, view.z) + tiny)).sqrt()),
   }
 }
 
-inline fn gap(a: F32, b: F32) -> F32 { max(a, b) - min(a, b) }
+// Written this way, a swap only reorders a product.
+inline fn gap_squared(a: F32, b: F32) -> F32 { -((a - b) * (b - a)) }
 
 // Rounding can leave a ratio just outside its range.
 inline fn to_unit(ratio: F32) -> Unit {
-  if ratio > 1.0 { 1.0 } else if ratio > 0.0 { ratio } else { 0.0 }
+  raised = if ratio > 0.0 { ratio } else { 0.0 }
+  if raised < 1.0 { raised } else { 1.0 }
 }
 
-// On a curve with evenly spaced knots, returns the knot before a coordinate, and how far the
-// coordinate is from there to the next knot.
-pub inline fn locate(coordinate: Unit, knots: u8) -> (Int, Unit) {
+// A place on a curve: the knot before it, and how far it is from there to the next knot.
+pub data Spot { knot: u8, fraction: Unit }
+
+// Finds a coordinate on a curve with evenly spaced knots.
+pub inline fn locate(coordinate: Unit, knots: u8) -> Spot {
   require knots >= 2
 
-  claim 0 <= result.0 <= knots - 2
+  claim result.knot <= knots - 2
 
   scaled = coordinate * F32(knots - 1)
   knot = scaled.to_int_clamped(0, knots - 2)
-  (knot, to_unit(scaled - F32(knot)))
+  Spot { knot: u8(knot), fraction: to_unit(scaled - F32(knot)) }
 }
 
 pub proof fn position_is_symmetric(light: Direction, view: Direction) {

@@ -48,7 +48,7 @@ test "spinning or mirroring a pair doesn't move it" (a: u8, b: u8, azimuth: u8, 
 }
 
 test "a coordinate lies between two knots, even at the end of its curve" {
-  expect locate(0.0, 5) == (0, 0.0)
-  expect locate(0.375, 5) == (1, 0.5)
-  expect locate(1.0, 5) == (3, 1.0)
+  expect locate(0.0, 5) == Spot { knot: 0, fraction: 0.0 }
+  expect locate(0.375, 5) == Spot { knot: 1, fraction: 0.5 }
+  expect locate(1.0, 5) == Spot { knot: 3, fraction: 1.0 }
 }

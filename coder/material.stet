@@ -1,6 +1,6 @@
 // What a renderer holds: the decoded curves, laid out for looking up one pair of directions.
 
-import ./angles { Direction, Position, Unit, locate, position_of }
+import ./angles { Direction, Position, Spot, Unit, locate, position_of }
 import ./log_scale { Level, knot_of }
 import ./term {
   gloss_knots, spread_knots, color_knots, balance_knots, color_start, balance_start, term_size,
@@ -51,21 +51,81 @@ pub simd fn Material.reflectance(self, light: Direction, view: Direction) -> Rgb
   claim never allocates
 
   if light.is_below_surface() or view.is_below_surface() { return [0.0; 3] }
-  value_at(self, position_of(light, view))
+  at = position_of(light, view)
+  @value_at(
+    locate(at.gloss, gloss_knots),
+    locate(at.spread, spread_knots),
+    locate(at.balance, balance_knots),
+  )
 }
 
-pub inline fn value_at(material: Material, position: Position) -> Rgb {
-  (gloss, past_gloss) = locate(position.gloss, gloss_knots)
-  (spread, past_spread) = locate(position.spread, spread_knots)
-  (balance, past_balance) = locate(position.balance, balance_knots)
+// Looks up many pairs, faster than one at a time, and with exactly the same results.
+pub simd fn Material.reflectances(self, lights: [Direction], views: [Direction], edit out: [Rgb]) {
+  require views.size == lights.size, out.size == lights.size
+
+  tested claim every i in 0..out.size { out[i] == @reflectance(lights[i], views[i]) }
+  claim never allocates
+
+  each_value(
+    self,
+    lights.size,
+    i => position_of(lights[i], views[i]),
+    (i, value) => {
+      out[i] = if lights[i].is_below_surface() or views[i].is_below_surface() {
+        [0.0; 3]
+      } else {
+        value
+      }
+    },
+  )
+}
+
+const batch_size = 64
+
+// Where a batch of coordinates lie on one curve.
+type Spots {
+  knots: [u8; batch_size] = [0; batch_size],
+  fractions: [Unit; batch_size] = [0.0; batch_size],
+}
+
+inline fn Spots.set(edit self, i: Size, spot: Spot) {
+  (@knots[i], @fractions[i]) = (spot.knot, spot.fraction)
+}
+
+inline fn Spots.get(self, i: Size) -> Spot { Spot { knot: @knots[i], fraction: @fractions[i] } }
+
+// Visits the value at each of `count` positions. Finding the knots is a long chain of roots and
+// divisions, so that's done first for a whole batch, in vector lanes.
+pub inline fn each_value(
+  material: Material,
+  count: Size,
+  position: pure fn(Size) -> Position,
+  visit: fn(Size, Rgb),
+) {
+  var gloss = Spots {}, spread = Spots {}, balance = Spots {}
+  for start in 0..count by batch_size {
+    size = min(batch_size, count - start)
+    for i in 0..size {
+      at = position(start + i)
+      gloss.set(i, locate(at.gloss, gloss_knots))
+      spread.set(i, locate(at.spread, spread_knots))
+      balance.set(i, locate(at.balance, balance_knots))
+    }
+
+    for i in 0..size {
+      visit(start + i, material.value_at(gloss.get(i), spread.get(i), balance.get(i)))
+    }
+  }
+}
+
+inline fn Material.value_at(self, gloss: Spot, spread: Spot, balance: Spot) -> Rgb {
   var red = [F32(0); lanes], green = [F32(0); lanes], blue = [F32(0); lanes]
-  for block in material.blocks {
+  for block in @blocks {
     for k in 0..lanes {
-      shape =
-        blend(block.gloss, gloss, past_gloss, k) * blend(block.balance, balance, past_balance, k)
-      red[k] += shape * blend(block.color, spread, past_spread, k)
-      green[k] += shape * blend(block.color, spread + spread_knots, past_spread, k)
-      blue[k] += shape * blend(block.color, spread + 2 * spread_knots, past_spread, k)
+      shape = blend(block.gloss, gloss, k) * blend(block.balance, balance, k)
+      red[k] += shape * blend(block.color, spread, k)
+      green[k] += shape * blend(block.color[spread_knots..], spread, k)
+      blue[k] += shape * blend(block.color[2 * spread_knots..], spread, k)
     }
   }
 
@@ -73,12 +133,13 @@ pub inline fn value_at(material: Material, position: Position) -> Rgb {
 }
 
 // No knot is subtracted from another, so rounding can't make this negative.
-inline fn blend(curve: [Knot], knot: Int, fraction: Unit, lane: Int) -> F32 {
-  require 0 <= knot < curve.size - 1, 0 <= lane < lanes
-
-  curve[knot][lane] * (1.0 - fraction) + curve[knot + 1][lane] * fraction
+inline fn blend(curve: [Knot], spot: Spot, lane: Size) -> F32 {
+  knot = Int(spot.knot)
+  curve[knot][lane] * (1.0 - spot.fraction) + curve[knot + 1][lane] * spot.fraction
 }
 
 inline fn total(row: [F32; lanes]) -> F32 {
-  ((row[0] + row[4]) + (row[2] + row[6])) + ((row[1] + row[5]) + (row[3] + row[7]))
+  var half = [F32(0); 4]
+  for k in 0..4 { half[k] = row[k] + row[k + 4] }
+  (half[0] + half[2]) + (half[1] + half[3])
 }

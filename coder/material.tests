@@ -84,3 +84,18 @@ test "the horizon has a value, and below it is black" {
   expect material.reflectance(east, below) == [0.0; 3]
   expect material.reflectance(below, east) == [0.0; 3]
 }
+
+test "a batch gives the same bits as single lookups" {
+  var rng = random.new(1)
+  material = from_terms(random_terms(edit rng, 9))
+  count = each(0, 1, batch_size - 1, batch_size, 2 * batch_size + 1)
+
+  // A tenth of these are below the surface.
+  directions =
+    List.filled_by(2 * count, _ => Direction.from_degrees(rng.float() * 100.0, rng.float() * 360.0))
+  var out = List<Rgb>.filled(count, [-1.0; 3])
+  material.reflectances(directions[..count], directions[count..], edit out)
+  for i, value in out {
+    expect value == material.reflectance(directions[i], directions[count + i])
+  }
+}

@@ -2,7 +2,7 @@
 
 import parallel
 import ./angles { Direction, Position, position_of }
-import ./material { Material, Rgb, value_at }
+import ./material { Material, Rgb, each_value }
 
 // One entry of the table. Its reflectance is none if those angles weren't measured.
 pub data Row { light: Direction, view: Direction, reflectance: Rgb? }
@@ -62,14 +62,18 @@ pub fn error_of(material: Material, points: [Point], noise_floor: NoiseFloor) ->
 
 simd fn squared_error(material: Material, points: [Point], noise_floor: NoiseFloor) -> F64 {
   var squares = [0.0; 3]
-  for point in points {
-    decoded = value_at(material, point.position)
-    for channel in 0..3 {
-      measured = point.reflectance[channel]
-      miss = F64(decoded[channel]) - F64(measured)
-      squares[channel] += weight_of(measured, noise_floor) * miss * miss
-    }
-  }
+  each_value(
+    material,
+    points.size,
+    i => points[i].position,
+    (i, decoded) => {
+      for channel in 0..3 {
+        measured = points[i].reflectance[channel]
+        miss = F64(decoded[channel]) - F64(measured)
+        squares[channel] += weight_of(measured, noise_floor) * miss * miss
+      }
+    },
+  )
 
   squares.sum()
 }

@@ -96,9 +96,9 @@ data Corners { first: Size, knots: [F64; 2], pairs: [F64; 3] }
 inline fn corners_of(coordinate: Unit, knots: u8) -> Corners {
   require knots >= 2
 
-  (first, fraction) = locate(coordinate, knots)
-  (near, far) = (1.0 - F64(fraction), F64(fraction))
-  Corners { first, knots: [near, far], pairs: [near * near, near * far, far * far] }
+  spot = locate(coordinate, knots)
+  (near, far) = (1.0 - F64(spot.fraction), F64(spot.fraction))
+  Corners { first: spot.knot, knots: [near, far], pairs: [near * near, near * far, far * far] }
 }
 
 inline fn Corners.cover(self, edit coverage: [F64]) {
