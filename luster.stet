@@ -52,6 +52,8 @@ pub fn Encoding.error(self) -> F64 { @errors[@term_count()] }
 // stops short of the budget if it can't find another term that lowers the error.
 pub fn encode(rows: [Row], budget: Int, noise_floor: NoiseFloor = 0.01) -> Encoding
     fails BadRow | CannotEncode {
+  claim succeeds
+    == (budget >= 134 and rows.any(row => row.reflectance is not none) and rows.all(is_possible))
   claim if succeeds { result.bytes.size <= budget }
   claim if succeeds { result.bytes.size == 8 + 126 * result.term_count() }
   claim if succeeds {
@@ -66,7 +68,14 @@ pub fn encode(rows: [Row], budget: Int, noise_floor: NoiseFloor = 0.01) -> Encod
   Encoding { bytes: container.wrap(kept.terms), errors: kept.errors }
 }
 
+spec fn is_possible(row: Row) -> Bool {
+  measured = row.reflectance else return true
+  row.light.z >= 0.0 and row.view.z >= 0.0 and measured.all(value => 0.0 <= value <= 1e28)
+}
+
 // Reads encoded bytes. It only expands the curves, and never rebuilds the table.
 pub fn decode(bytes: [u8]) -> Material fails Damaged {
+  claim never panics
+
   material.from_terms(container.unwrap(bytes))
 }

@@ -1,6 +1,7 @@
 // The rules that compare two calls. This file is only here for its proofs.
 
-import ./luster { Direction, Material }
+import ./luster { Direction, Material, NoiseFloor, Row, decode, encode }
+import ./coder/measurements { error_of, rearrange }
 
 pub proof fn light_and_viewer_can_be_swapped(
   material: Material,
@@ -8,4 +9,39 @@ pub proof fn light_and_viewer_can_be_swapped(
   view: Direction,
 ) {
   claim identical(material.reflectance(light, view), material.reflectance(view, light))
+}
+
+spec fn measured(rows: [Row]) -> [Row] { rows.filter(row => row.reflectance is not none) }
+
+// Two tables that differ only in their unmeasured rows have the same encoding.
+pub proof fn unmeasured_rows_have_no_influence(
+  a: [Row],
+  b: [Row],
+  budget: Int,
+  noise_floor: NoiseFloor,
+) {
+  require identical(measured(a), measured(b))
+
+  claim if encode(a, budget, noise_floor) returns first {
+    if encode(b, budget, noise_floor) returns second { identical(first, second) }
+  }
+
+  only_measured_rows_become_points(a)
+  only_measured_rows_become_points(b)
+}
+
+proof fn only_measured_rows_become_points(rows: [Row]) {
+  claim identical(
+    rows.filter_map(measurements.point_of),
+    measured(rows).filter_map(measurements.point_of),
+  )
+
+  if not rows.is_empty() { only_measured_rows_become_points(rows[..rows.size - 1]) }
+}
+
+// An encoding can be decoded, and the error that it reports is the one that a renderer then gets.
+pub proof fn error_is_after_rounding(rows: [Row], budget: Int, noise_floor: NoiseFloor) {
+  claim if encode(rows, budget, noise_floor) returns encoding {
+    identical(encoding.error(), error_of(decode(encoding.bytes), rearrange(rows), noise_floor))
+  }
 }

@@ -5,8 +5,6 @@
 //   126 bytes  for each term (term.stet)
 //   4 bytes    the CRC-32 of all the above, lowest byte first
 
-must not panic
-
 import crc
 import ./term { term_size }
 
@@ -31,7 +29,7 @@ Damaged is Shown {
 
 pub fn wrap(terms: [u8]) -> List<u8> {
   claim result.size == terms.size + overhead
-  claim result[header_size..header_size + terms.size] == terms
+  claim if terms.size % term_size == 0 { unwrap(result) == terms }
 
   var bytes = copy signature.bytes
   bytes.push(version)

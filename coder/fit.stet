@@ -37,9 +37,14 @@ type Step = overshoot | round
 
 pub fn Fit.new(moments: Moments) -> Fit { Fit { members: [], residual: moments.target } }
 
+pub fn Fit.term_count(self) -> Size { @members.size }
+
 // Adds a term, refits all of them, and returns them rounded, end to end. Returns none if one of
 // them could then be left out without raising the error.
 pub fn Fit.grow(edit self, moments: Moments, edit rng: random.Rng) -> List<u8>? {
+  claim @term_count() == (old self).term_count() + 1
+  claim if result is some(bytes) { bytes.size == @term_count() * term_size }
+
   var newest = Member { term: seed(moments, edit rng), product: empty_grid() }
   cost_unit = @cost_unit(moments)
   for _ in 0..seed_refits { newest.refit(moments, edit @residual, cost_unit, :overshoot) }
@@ -54,7 +59,9 @@ pub fn Fit.grow(edit self, moments: Moments, edit rng: random.Rng) -> List<u8>? 
 
   for _ in 0..rounding_sweeps { @sweep(moments, :round) }
   if not @members.all(member => member.gain(@residual) > 0.0) { return none }
-  @members.flat_map(member => copy member.rounded[..])
+  var terms = List<u8>()
+  for member in @members { terms.extend(member.rounded) }
+  terms
 }
 
 fn Fit.sweep(edit self, moments: Moments, step: Step) {

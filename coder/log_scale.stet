@@ -7,21 +7,41 @@
 // Code 255 stands for 0, and any other for 2 ^ ((top - 128) / 4 - code * (step + 1) / 2048).
 // There's no sign, so no bytes can stand for a negative knot.
 
+import ./angles { Unit }
+
 pub const header_size = 2
 const zero_code = 255
+const ticks_per_octave = 2048.0
 
 // A decoded knot. Three of them multiply to at most 2^96, which leaves an F32 room for their sum.
 pub type Level = F32 where 0.0 <= it <= 4294967296.0
 
+// The highest is 2^31.75.
+type Top = F32 where 0.0 <= it <= 3.7e9
+
 data Scale { top: u8, step: u8 }
 
 fn Scale.top_octave(self) -> F64 { (F64(@top) - 128.0) / 4.0 }
-fn Scale.octaves_per_code(self) -> F64 { (F64(@step) + 1.0) / 2048.0 }
+fn Scale.octaves_per_code(self) -> F64 { (F64(@step) + 1.0) / ticks_per_octave }
+
+// A level is its curve's top, times a drop that's split into a coarse part and a fine one.
+const tops: List<Top> = List.filled_by(256, top_level)
+const coarse_drops: List<Unit> = List.filled_by(256, i => drop_by(256 * i))
+const fine_drops: List<Unit> = List.filled_by(256, drop_by)
+
+fn top_level(top: Int) -> Top { F32(Scale { top: u8(top), step: 0 }.top_octave().exp2()) }
+fn drop_by(ticks: Int) -> Unit { F32((-F64(ticks) / ticks_per_octave).exp2()) }
 
 fn Scale.level(self, code: u8) -> Level {
   if code == zero_code { return 0.0 }
-  Level.of(F32((@top_octave() - F64(code) * @octaves_per_code()).exp2()))
-    else panic("the exponent is between -64 and 32")
+  ticks = Int(code) * (Int(@step) + 1)
+  product(tops[Int(@top)], coarse_drops[ticks / 256], fine_drops[ticks % 256])
+}
+
+fn product(top: Top, coarse: Unit, fine: Unit) -> F32 {
+  claim 0.0 <= result <= 4e9
+
+  top * coarse * fine
 }
 
 // Returns the code that's nearest to a knot, given its logarithm.

@@ -46,7 +46,7 @@ pub fn from_terms(terms: [u8]) -> Material {
 // Returns the reflectance for a light and a viewer, without the cosine of the light's angle. It's
 // black if either is below the surface.
 pub simd fn Material.reflectance(self, light: Direction, view: Direction) -> Rgb {
-  tested claim result[0] >= 0.0 and result[1] >= 0.0 and result[2] >= 0.0
+  claim result[0] >= 0.0 and result[1] >= 0.0 and result[2] >= 0.0
   claim never panics
   claim never allocates
 
@@ -63,6 +63,7 @@ pub simd fn Material.reflectance(self, light: Direction, view: Direction) -> Rgb
 pub simd fn Material.reflectances(self, lights: [Direction], views: [Direction], edit out: [Rgb]) {
   require views.size == lights.size, out.size == lights.size
 
+  claim every rgb in out { rgb[0] >= 0.0 and rgb[1] >= 0.0 and rgb[2] >= 0.0 }
   tested claim every i in 0..out.size { out[i] == @reflectance(lights[i], views[i]) }
   claim never allocates
 
@@ -71,6 +72,8 @@ pub simd fn Material.reflectances(self, lights: [Direction], views: [Direction],
     lights.size,
     i => position_of(lights[i], views[i]),
     (i, value) => {
+      invariant every rgb in out[..i] { rgb[0] >= 0.0 and rgb[1] >= 0.0 and rgb[2] >= 0.0 }
+
       out[i] = if lights[i].is_below_surface() or views[i].is_below_surface() {
         [0.0; 3]
       } else {
@@ -100,7 +103,7 @@ pub inline fn each_value(
   material: Material,
   count: Size,
   position: pure fn(Size) -> Position,
-  visit: fn(Size, Rgb),
+  visit: fn(Int, Rgb),
 ) {
   var gloss = Spots {}, spread = Spots {}, balance = Spots {}
   for start in 0..count by batch_size {
@@ -119,26 +122,50 @@ pub inline fn each_value(
 }
 
 inline fn Material.value_at(self, gloss: Spot, spread: Spot, balance: Spot) -> Rgb {
+  claim result[0] >= 0.0 and result[1] >= 0.0 and result[2] >= 0.0
+
   var red = [F32(0); lanes], green = [F32(0); lanes], blue = [F32(0); lanes]
   for block in @blocks {
+    invariant every i in 0..lanes { red[i] >= 0.0 and green[i] >= 0.0 and blue[i] >= 0.0 }
+
+    var shape = [F32(0); lanes]
     for k in 0..lanes {
-      shape = blend(block.gloss, gloss, k) * blend(block.balance, balance, k)
-      red[k] += shape * blend(block.color, spread, k)
-      green[k] += shape * blend(block.color[spread_knots..], spread, k)
-      blue[k] += shape * blend(block.color[2 * spread_knots..], spread, k)
+      invariant every i in 0..lanes { 0.0 <= shape[i] <= 1e21 }
+
+      shape[k] = blend(block.gloss, gloss, k) * blend(block.balance, balance, k)
     }
+
+    add_color(edit red, shape, block.color, spread)
+    add_color(edit green, shape, block.color[spread_knots..], spread)
+    add_color(edit blue, shape, block.color[2 * spread_knots..], spread)
   }
 
   [total(red), total(green), total(blue)]
 }
 
+inline fn add_color(edit sums: [F32; lanes], shape: [F32; lanes], color: [Knot], spread: Spot) {
+  proved require every i in 0..lanes { sums[i] >= 0.0 and 0.0 <= shape[i] <= 1e21 }
+
+  claim every i in 0..lanes { sums[i] >= 0.0 }
+
+  for k in 0..lanes {
+    invariant every i in 0..lanes { sums[i] >= 0.0 }
+
+    sums[k] += shape[k] * blend(color, spread, k)
+  }
+}
+
 // No knot is subtracted from another, so rounding can't make this negative.
 inline fn blend(curve: [Knot], spot: Spot, lane: Size) -> F32 {
+  claim 0.0 <= result <= 1e10
+
   knot = Int(spot.knot)
   curve[knot][lane] * (1.0 - spot.fraction) + curve[knot + 1][lane] * spot.fraction
 }
 
 inline fn total(row: [F32; lanes]) -> F32 {
+  claim if row.all(value => value >= 0.0) { result >= 0.0 }
+
   var half = [F32(0); 4]
   for k in 0..4 { half[k] = row[k] + row[k + 4] }
   (half[0] + half[2]) + (half[1] + half[3])
