@@ -136,3 +136,14 @@ test "what can't be encoded is refused" {
   negative = Row { ..rows[1], reflectance: [-1.0; 3] }
   expect encode([rows[0], negative], 134) fails BadRow.bad_reflectance(1)
 }
+
+test "leaving out any term that was kept raises the error" {
+  rows = scattered_rows(3, 500)
+  encoding = encode(rows, room_for(4))
+  terms = container.unwrap(encoding.bytes)
+  expect encoding.term_count() == 4
+  for start in 0..terms.size by term_size {
+    others = concat([terms[..start], terms[start + term_size..]])
+    expect plain_error(container.wrap(others), rows) > encoding.error()
+  }
+}
