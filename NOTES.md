@@ -12,3 +12,12 @@
 4. A term is kept only if it lowers the error after rounding.
 5. The encoded bytes never exceed the budget.
 6. Damaged bytes never crash the renderer.
+
+## Other rules
+- A lookup is black if the light or the viewer is below the surface. The horizon itself counts as above.
+- An unmeasured pair of angles gets a value from the same curves as the measured ones. It's a guess, which the reported error doesn't cover, and it can be far off near a highlight that's narrower than the table's spacing.
+- Every measured row counts equally, so angles that are measured more densely are fitted more closely.
+- Adding a term refits the earlier ones, so an encoding can't be cut down to a smaller budget. Encode it again.
+- A larger budget never gives a larger error. The same rows in the same order give the same bytes, on any number of cores.
+- The encoder stops short of the budget once six tries in a row fail to give a term that's worth keeping.
+- A table that's black everywhere has no terms, and takes 8 bytes.
