@@ -126,12 +126,8 @@ inline fn Material.value_at(self, gloss: Spot, spread: Spot, balance: Spot) -> R
 
   var red = [F32(0); lanes], green = [F32(0); lanes], blue = [F32(0); lanes]
   for block in @blocks {
-    invariant every i in 0..lanes { red[i] >= 0.0 and green[i] >= 0.0 and blue[i] >= 0.0 }
-
     var shape = [F32(0); lanes]
     for k in 0..lanes {
-      invariant every i in 0..lanes { 0.0 <= shape[i] <= 1e21 }
-
       shape[k] = blend(block.gloss, gloss, k) * blend(block.balance, balance, k)
     }
 

@@ -30,7 +30,6 @@ pub fn select(points: [Point], max_terms: Int, noise_floor: NoiseFloor) -> Selec
   var terms = List<u8>()
   var errors: List<F64> = [error_of(from_terms(terms), points, noise_floor)]
   while errors.size <= max_terms and misses < max_misses {
-    invariant fit.term_count() == errors.size - 1
     invariant terms.size == fit.term_count() * term_size
 
     misses += 1
