@@ -1,4 +1,3 @@
-import arrays
 import random
 
 // A highlight over a body whose color changes with the angle between the light and the viewer.
@@ -111,10 +110,16 @@ fn OddRow.row(self) -> Row {
   Row {
     light: Direction.from_degrees(F64(@light % 4) * 30.0, 0.0),
     view: Direction.from_degrees(F64(@view % 4) * 30.0, F64(@azimuth % 4) * 90.0),
-    reflectance: @powers.map(powers => arrays.map(powers, power => {
-      if power == 1 { F32(0) } else { min(F32(power).exp2(), 1e28) }
-    })),
+    reflectance: @powers.map(powers => [
+      odd_value(powers[0]),
+      odd_value(powers[1]),
+      odd_value(powers[2]),
+    ]),
   }
+}
+
+fn odd_value(power: i8) -> F32 {
+  if power == 1 { 0.0 } else { min(F32(power).exp2(), 1e28) }
 }
 
 test "an odd table's error is that of its bytes" (odd: OddRows, noise_floor: NoiseFloor) {

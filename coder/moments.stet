@@ -5,7 +5,6 @@
 // A point only touches the corners of its cell, so A only links a knot to its neighbors. A place
 // with no points adds nothing to either.
 
-import arrays
 import math
 import parallel
 import ./angles { Unit, locate }
@@ -126,12 +125,10 @@ pub fn Moments.brightest(self) -> F64 { @peaks.max() else panic("a curve has kno
 // relative to the brightest measurement that's at least as far from the mirror direction. A knot
 // that no point touches has no weight.
 pub fn Moments.brightness_weights(self) -> Term {
-  var weights = Term {
-    gloss: arrays.map(@coverage.gloss, count => min(count, 1.0) / F64(gloss_knots)),
-    color: arrays.map(@coverage.color, count => min(count, 1.0) / F64(color_knots)),
-    balance: arrays.map(@coverage.balance, count => min(count, 1.0) / F64(balance_knots)),
-  }
-
+  var weights = @coverage
+  for edit weight in weights.gloss { weight = min(weight, 1.0) / F64(gloss_knots) }
+  for edit weight in weights.color { weight = min(weight, 1.0) / F64(color_knots) }
+  for edit weight in weights.balance { weight = min(weight, 1.0) / F64(balance_knots) }
   var brightest = 0.0
   for i in reverse 0..gloss_knots {
     brightest = max(brightest, @peaks[max(i - 1, 0)])

@@ -1,6 +1,5 @@
 // Finds the best nonnegative knots for one curve, while all other curves stay as they are.
 
-import arrays
 import ./moments { Band }
 
 // The squared error as a function of a curve's knots x:  x·(matrix x) - 2 target·x + a constant.
@@ -51,7 +50,12 @@ pub fn Quadratic.minimize(self) -> [F64; n] {
     if is_pinned == was_pinned { break }
   }
 
-  arrays.map(curve, knot => if knot > 0.0 { knot } else { 0.0 })
+  var best = [0.0; n]
+  for i, knot in curve {
+    if knot > 0.0 { best[i] = knot }
+  }
+
+  best
 }
 
 // Tridiagonal elimination. A knot that's pinned, or that nothing determines, is 0.

@@ -1,6 +1,5 @@
 // Draws a pearl on dark cloth, under one lamp that moves and two that stay.
 
-import arrays
 import luster { Direction, Rgb }
 
 // Returns the pixel at (x, y), where the pearl is the unit disc and the camera looks down z. The
@@ -20,10 +19,11 @@ pub fn pixel(
     for channel, value in reflectance(light, view) { radiance[channel] += power * value * light.z }
   }
 
-  arrays.map(
-    radiance,
-    value => u8((255.0 * value.tanh().pow(1.0 / 2.2)).round().to_int_clamped(0, 255)),
-  )
+  [to_screen(radiance[0]), to_screen(radiance[1]), to_screen(radiance[2])]
+}
+
+fn to_screen(radiance: F32) -> u8 {
+  u8((255.0 * radiance.tanh().pow(1.0 / 2.2)).round().to_int_clamped(0, 255))
 }
 
 // Turns a direction into the frame of a surface that faces the camera's side, so the normal is +z.
