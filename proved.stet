@@ -1,6 +1,6 @@
 // The rules that compare two calls. This file is only here for its proofs.
 
-import ./luster { Direction, Material, NoiseFloor, Row, decode, encode }
+import ./luster { Direction, Material, NoiseFloor, Rgb, Row, decode, encode }
 import ./coder/measurements { error_of, rearrange }
 
 pub proof fn light_and_viewer_can_be_swapped(
@@ -9,6 +9,25 @@ pub proof fn light_and_viewer_can_be_swapped(
   view: Direction,
 ) {
   claim identical(material.reflectance(light, view), material.reflectance(view, light))
+}
+
+// It makes no difference what the two outputs held before.
+pub fn a_batch_can_be_swapped(
+  material: Material,
+  lights: [Direction],
+  views: [Direction],
+  edit out: [Rgb],
+  edit swapped: [Rgb],
+) {
+  require views.size == lights.size, out.size == lights.size, swapped.size == lights.size
+
+  claim every i in 0..out.size { identical(out[i], swapped[i]) }
+
+  material.reflectances(lights, views, edit out)
+  material.reflectances(views, lights, edit swapped)
+  prove every i in 0..out.size { identical(out[i], swapped[i]) } by {
+    light_and_viewer_can_be_swapped(material, lights[i], views[i])
+  }
 }
 
 spec fn measured(rows: [Row]) -> [Row] { rows.filter(row => row.reflectance is not none) }

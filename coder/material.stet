@@ -64,7 +64,8 @@ pub simd fn Material.reflectances(self, lights: [Direction], views: [Direction],
   require views.size == lights.size, out.size == lights.size
 
   claim every rgb in out { rgb[0] >= 0.0 and rgb[1] >= 0.0 and rgb[2] >= 0.0 }
-  tested claim every i in 0..out.size { out[i] == @reflectance(lights[i], views[i]) }
+  claim every i in 0..out.size { identical(out[i], @reflectance(lights[i], views[i])) }
+  claim never panics
   claim never allocates
 
   each_value(
@@ -73,6 +74,7 @@ pub simd fn Material.reflectances(self, lights: [Direction], views: [Direction],
     i => position_of(lights[i], views[i]),
     (i, value) => {
       invariant every rgb in out[..i] { rgb[0] >= 0.0 and rgb[1] >= 0.0 and rgb[2] >= 0.0 }
+      invariant every j in 0..i { identical(out[j], @reflectance(lights[j], views[j])) }
 
       out[i] = if lights[i].is_below_surface() or views[i].is_below_surface() {
         [0.0; 3]
