@@ -76,6 +76,7 @@ spec fn is_possible(row: Row) -> Bool {
 // Reads encoded bytes. It only expands the curves, and never rebuilds the table.
 pub fn decode(bytes: [u8]) -> Material fails Damaged {
   claim never panics
+  claim terminates
 
   material.from_terms(container.unwrap(bytes))
 }

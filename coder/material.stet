@@ -9,7 +9,15 @@ import ./term {
 // Reflectance per steradian, in linear red, green and blue.
 pub type Rgb = [F32; 3]
 
+// No color is negative, infinite or NaN.
+spec fn is_drawable(rgb: Rgb) -> Bool { rgb.all(value => 0.0 <= value < F32.infinity()) }
+
 const lanes = 8
+
+// Why no number of terms can overflow: a term is at most max_blend cubed, which is less than half
+// the gap between two F32s near max_sum. So a lane's sum never grows past that.
+const max_blend: F32 = 9e9
+const max_sum: F32 = 3e37
 
 // The same knot of eight terms, which one vector instruction handles together.
 type Knot = [Level; lanes]
@@ -46,8 +54,10 @@ pub fn from_terms(terms: [u8]) -> Material {
 // Returns the reflectance for a light and a viewer, without the cosine of the light's angle. It's
 // black if either is below the surface.
 pub simd fn Material.reflectance(self, light: Direction, view: Direction) -> Rgb {
-  claim result[0] >= 0.0 and result[1] >= 0.0 and result[2] >= 0.0
+  claim is_drawable(result)
+  claim if light.z < 0.0 or view.z < 0.0 { result == [0.0; 3] }
   claim never panics
+  claim terminates
   claim never allocates
 
   if light.is_below_surface() or view.is_below_surface() { return [0.0; 3] }
@@ -63,9 +73,10 @@ pub simd fn Material.reflectance(self, light: Direction, view: Direction) -> Rgb
 pub simd fn Material.reflectances(self, lights: [Direction], views: [Direction], edit out: [Rgb]) {
   require views.size == lights.size, out.size == lights.size
 
-  claim every rgb in out { rgb[0] >= 0.0 and rgb[1] >= 0.0 and rgb[2] >= 0.0 }
+  claim every rgb in out { is_drawable(rgb) }
   claim every i in 0..out.size { identical(out[i], @reflectance(lights[i], views[i])) }
   claim never panics
+  claim terminates
   claim never allocates
 
   each_value(
@@ -73,7 +84,7 @@ pub simd fn Material.reflectances(self, lights: [Direction], views: [Direction],
     lights.size,
     i => position_of(lights[i], views[i]),
     (i, value) => {
-      invariant every rgb in out[..i] { rgb[0] >= 0.0 and rgb[1] >= 0.0 and rgb[2] >= 0.0 }
+      invariant every rgb in out[..i] { is_drawable(rgb) }
       invariant every j in 0..i { identical(out[j], @reflectance(lights[j], views[j])) }
 
       out[i] = if lights[i].is_below_surface() or views[i].is_below_surface() {
@@ -124,7 +135,7 @@ pub inline fn each_value(
 }
 
 inline fn Material.value_at(self, gloss: Spot, spread: Spot, balance: Spot) -> Rgb {
-  claim result[0] >= 0.0 and result[1] >= 0.0 and result[2] >= 0.0
+  claim is_drawable(result)
 
   var red = [F32(0); lanes], green = [F32(0); lanes], blue = [F32(0); lanes]
   for block in @blocks {
@@ -142,12 +153,14 @@ inline fn Material.value_at(self, gloss: Spot, spread: Spot, balance: Spot) -> R
 }
 
 inline fn add_color(edit sums: [F32; lanes], shape: [F32; lanes], color: [Knot], spread: Spot) {
-  proved require every i in 0..lanes { sums[i] >= 0.0 and 0.0 <= shape[i] <= 1e21 }
+  proved require every i in 0..lanes {
+    0.0 <= sums[i] <= max_sum and 0.0 <= shape[i] <= max_blend * max_blend
+  }
 
-  claim every i in 0..lanes { sums[i] >= 0.0 }
+  claim every i in 0..lanes { 0.0 <= sums[i] <= max_sum }
 
   for k in 0..lanes {
-    invariant every i in 0..lanes { sums[i] >= 0.0 }
+    invariant every i in 0..lanes { 0.0 <= sums[i] <= max_sum }
 
     sums[k] += shape[k] * blend(color, spread, k)
   }
@@ -155,14 +168,14 @@ inline fn add_color(edit sums: [F32; lanes], shape: [F32; lanes], color: [Knot],
 
 // No knot is subtracted from another, so rounding can't make this negative.
 inline fn blend(curve: [Knot], spot: Spot, lane: Size) -> F32 {
-  claim 0.0 <= result <= 1e10
+  claim 0.0 <= result <= max_blend
 
   knot = Int(spot.knot)
   curve[knot][lane] * (1.0 - spot.fraction) + curve[knot + 1][lane] * spot.fraction
 }
 
 inline fn total(row: [F32; lanes]) -> F32 {
-  claim if row.all(value => value >= 0.0) { result >= 0.0 }
+  claim if row.all(value => 0.0 <= value <= max_sum) { 0.0 <= result < F32.infinity() }
 
   var half = [F32(0); 4]
   for k in 0..4 { half[k] = row[k] + row[k + 4] }

@@ -73,6 +73,17 @@ test "any terms give a finite, nonnegative value that survives a swap" (
   }
 }
 
+test "a thousand of the brightest terms add up without overflowing" {
+  // Every knot is 2^31.75.
+  var brightest = List.filled(term_size, u8(0))
+  for start in [0, color_start, balance_start] { brightest[start] = 255 }
+  material = from_terms(List.filled_by(1000 * term_size, i => brightest[i % term_size]))
+  var rng = random.new(1)
+  for value in material.reflectance(random_direction(edit rng), random_direction(edit rng)) {
+    expect (F64(value) / 95.25.exp2()).is_near(1000.0, 0.01)
+  }
+}
+
 test "the horizon has a value, and below it is black" {
   // Every knot is 1.
   var flat = [u8(0); term_size]
