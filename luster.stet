@@ -60,6 +60,9 @@ pub fn encode(rows: [Row], budget: Int, noise_floor: NoiseFloor = 0.01) -> Encod
     every n in 1..result.errors.size { result.errors[n] < result.errors[n - 1] }
   }
 
+  claim never panics
+  claim terminates
+
   if budget < min_budget { fail CannotEncode.budget_too_small }
   measurements.validate(rows)
   points = measurements.rearrange(rows)
