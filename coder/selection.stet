@@ -5,14 +5,11 @@ import random
 import ./fit { Fit }
 import ./material { from_terms }
 import ./measurements { NoiseFloor, Point, error_of }
-import ./moments
+import ./moments { Moments }
 import ./term { term_size }
 
 // `errors[n]` is the error that there was with n terms.
 pub data Selection { terms: List<u8>, errors: List<F64> }
-
-// A proposal can fail by bad luck in its seed, so it takes this many in a row to stop.
-const max_misses = 6
 
 pub fn select(points: [Point], max_terms: Int, noise_floor: NoiseFloor) -> Selection {
   require not points.is_empty(), max_terms >= 0
@@ -26,21 +23,49 @@ pub fn select(points: [Point], max_terms: Int, noise_floor: NoiseFloor) -> Selec
   )
 
   sums = moments.of(points, noise_floor)
-  var fit = Fit(sums), rng = random.new(0), misses = 0
-  var terms = List<u8>()
-  var errors: List<F64> = [error_of(from_terms(terms), points, noise_floor)]
-  while errors.size <= max_terms and misses < max_misses {
-    invariant terms.size == fit.term_count() * term_size
+  var stage = first_stage(points, sums, noise_floor)
+  var errors: List<F64> = [stage.error]
+  while errors.size <= max_terms {
+    invariant stage.terms.size == stage.fit.term_count() * term_size
 
-    misses += 1
-    var grown = fit
-    proposal = grown.grow(sums, edit rng) else continue
-    error = error_of(from_terms(proposal), points, noise_floor)
-    if error < errors[errors.size - 1] {
-      (fit, terms, misses) = (grown, proposal, 0)
-      errors.push(error)
-    }
+    stage = stage.next(points, sums, noise_floor) else break
+    errors.push(stage.error)
   }
 
-  Selection { terms, errors }
+  Selection { terms: stage.terms, errors }
+}
+
+// Where the search stands with some number of terms. It doesn't know the budget.
+data Stage { fit: Fit, rng: random.Rng, terms: List<u8>, error: F64 }
+
+fn first_stage(points: [Point], sums: Moments, noise_floor: NoiseFloor) -> Stage {
+  error = error_of(from_terms([]), points, noise_floor)
+  Stage { fit: Fit(sums), rng: random.new(0), terms: [], error }
+}
+
+// A proposal can fail by bad luck in its seed, so it takes this many in a row to stop.
+const max_misses = 6
+
+// Returns a stage with one more term, or none if no try finds one that's worth keeping.
+fn Stage.next(self, points: [Point], sums: Moments, noise_floor: NoiseFloor) -> Stage? {
+  claim if result is some(next) {
+    next.fit.term_count() == @fit.term_count() + 1
+      and next.terms.size == next.fit.term_count() * term_size
+      and identical(next.error, error_of(from_terms(next.terms), points, noise_floor))
+      and next.error < @error
+  }
+
+  // It gives up after exactly six tries.
+  claim Fit.grow.calls.size <= 6
+  claim if result is none { Fit.grow.calls.size == 6 }
+
+  var rng = @rng
+  for _ in 0..max_misses {
+    var fit = copy @fit
+    terms = fit.grow(sums, edit rng) else continue
+    error = error_of(from_terms(terms), points, noise_floor)
+    if error < @error { return Stage { fit, rng, terms, error } }
+  }
+
+  none
 }

@@ -1,0 +1,40 @@
+import ./angles { Position }
+
+fn straight_on(red: F32, green: F32, blue: F32) -> List<Point> {
+  position = Position { gloss: 0.0, spread: 0.0, balance: 1.0 }
+  [Point { position, reflectance: [red, green, blue] }]
+}
+
+// Counts the tries that a second term takes, with no limit on them.
+fn tries_for_second_term(points: [Point]) -> Int {
+  sums = moments.of(points, 0.01)
+  var first = Fit(sums), rng = random.new(0), tries = 0
+  one_term = first.grow(sums, edit rng) else panic("the first term didn't help")
+  loop {
+    tries += 1
+    var second = copy first
+    two_terms = second.grow(sums, edit rng) else continue
+    error = error_of(from_terms(two_terms), points, 0.01)
+    if error < error_of(from_terms(one_term), points, 0.01) { return tries }
+  }
+}
+
+// One term fits a single point but for its rounding, so a second one takes luck. If a change to the
+// fit alters these counts, look for other colors that have them.
+test "a term that takes six tries is found" {
+  points = straight_on(1.0, 2.0, 1.0)
+  expect tries_for_second_term(points) == 6
+  expect select(points, 2, 0.01).terms.size == 2 * term_size
+}
+
+test "a term that would take seven tries isn't" {
+  points = straight_on(3.0, 9.0, 5.0)
+  expect tries_for_second_term(points) == 7
+  expect select(points, 2, 0.01).terms.size == term_size
+}
+
+test "the count of tries starts again after each term" {
+  points = straight_on(8.0, 9.0, 4.0)
+  expect tries_for_second_term(points) == 6
+  expect select(points, 3, 0.01).terms.size == 3 * term_size
+}
