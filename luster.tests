@@ -142,13 +142,42 @@ test "what can't be encoded is refused" {
   expect encode([rows[0], negative], 134) fails BadRow.bad_reflectance(1)
 }
 
+fn expect_every_term_is_needed(encoding: Encoding, rows: [Row], noise_floor: F32 = 0.01) {
+  terms = container.unwrap(encoding.bytes)
+  for start in 0..terms.size by term_size {
+    others = concat([terms[..start], terms[start + term_size..]])
+    error = plain_error(container.wrap(others), rows, noise_floor)
+    expect error > encoding.error() and error > plain_error(encoding.bytes, rows, noise_floor)
+  }
+}
+
 test "leaving out any term that was kept raises the error" {
   rows = scattered_rows(3, 500)
   encoding = encode(rows, room_for(4))
-  terms = container.unwrap(encoding.bytes)
   expect encoding.term_count() == 4
-  for start in 0..terms.size by term_size {
-    others = concat([terms[..start], terms[start + term_size..]])
-    expect plain_error(container.wrap(others), rows) > encoding.error()
+  expect_every_term_is_needed(encoding, rows)
+}
+
+// Each of these once kept a term that changed nothing, or that raised the error.
+test "a term isn't kept for a gain that a lookup rounds away" {
+  color: Rgb = each([F32(3), 4.0, 2.0], [F32(5), 5.0, 4.0], [F32(4), 6.0, 9.0])
+  (light, view) = (Direction.from_degrees(0.0, 0.0), Direction.from_degrees(45.0, 0.0))
+  rows = [Row { light, view, reflectance: color }]
+  encoding = encode(rows, room_for(4))
+  expect encoding.term_count() >= 2
+  expect_every_term_is_needed(encoding, rows)
+}
+
+test "terms that only fit the noise in a table are each needed too" {
+  noise = each(1e-6, 0.5)
+  var rng = random.new(1), rows = scattered_rows(3, 100)
+  for edit row in rows {
+    var color: Rgb = [0.3; 3]
+    for edit value in color { value *= F32(1.0 + noise * rng.float()) }
+    row.reflectance = color
   }
+
+  encoding = encode(rows, room_for(4))
+  expect encoding.term_count() >= 2
+  expect_every_term_is_needed(encoding, rows)
 }

@@ -81,6 +81,12 @@ fn Fit.squared_error(self, moments: Moments) -> F64 {
   moments.constant - explained
 }
 
+// For each term, the squared error of all the others.
+pub fn Fit.squared_errors_without_each(self, moments: Moments) -> List<F64> {
+  with_all = @squared_error(moments)
+  @members.map(member => with_all + member.gain(@residual))
+}
+
 // How much the squared error would rise without this member.
 fn Member.gain(self, residual: Grid) -> F64 { 2.0 * dot(@term, residual) + dot(@term, @product) }
 

@@ -1,5 +1,5 @@
-// Decides how many terms to keep. It judges the fit's proposals only by their rounded bytes, which
-// it looks up at every measured point just as a renderer would.
+// Decides how many terms to keep. It judges the fit's proposals by their rounded bytes, which it
+// looks up at every measured point just as a renderer would.
 
 import random
 import ./fit { Fit }
@@ -64,8 +64,33 @@ fn Stage.next(self, points: [Point], sums: Moments, noise_floor: NoiseFloor) -> 
     var fit = copy @fit
     terms = fit.grow(sums, edit rng) else continue
     error = error_of(from_terms(terms), points, noise_floor)
-    if error < @error { return Stage { fit, rng, terms, error } }
+    grown = Stage { fit, rng, terms, error }
+    if error < @error and grown.needs_every_term(points, sums, noise_floor) { return grown }
   }
 
   none
+}
+
+// Whether leaving out any one term would raise the error. The fit tests that too, but it can count
+// a gain that a lookup's rounding takes away. Looking up every point again for each term would be
+// slow, so that's only done for the terms that are in doubt.
+fn Stage.needs_every_term(self, points: [Point], sums: Moments, noise_floor: NoiseFloor) -> Bool {
+  require @terms.size == @fit.term_count() * term_size
+
+  for index, squares in @fit.squared_errors_without_each(sums) {
+    if least_error(squares, points.size, noise_floor) > @error { continue }
+    others = concat([@terms[..index * term_size], @terms[(index + 1) * term_size..]])
+    if error_of(from_terms(others), points, noise_floor) <= @error { return false }
+  }
+
+  true
+}
+
+// The least error that lookups could have, where the fit's sums give this squared error.
+fn least_error(squares: F64, point_count: Size, noise_floor: NoiseFloor) -> F64 {
+  // The sums round once for each point, by 1e-16 at most.
+  mean_square = max(squares / (3.0 * F64(point_count)) - 1e-8, 0.0)
+
+  // A lookup rounds about 20 times, by 6e-8 at most, and each term can lose 1e-35 to underflow.
+  mean_square.sqrt() - 1e-5 - 1e-32 / F64(noise_floor)
 }
