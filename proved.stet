@@ -1,6 +1,7 @@
 // The rules that compare two calls. This file is only here for its proofs.
 
 import ./luster { Direction, Material, NoiseFloor, Rgb, Row, decode, encode }
+import ./coder/material { from_terms }
 import ./coder/measurements { error_of, rearrange }
 
 pub proof fn light_and_viewer_can_be_swapped(
@@ -62,5 +63,49 @@ proof fn only_measured_rows_become_points(rows: [Row]) {
 pub proof fn error_is_after_rounding(rows: [Row], budget: Int, noise_floor: NoiseFloor) {
   claim if encode(rows, budget, noise_floor) returns encoding {
     identical(encoding.error(), error_of(decode(encoding.bytes), rearrange(rows), noise_floor))
+  }
+}
+
+// The first error, which the first term has to beat, is that of a material with no terms.
+pub proof fn first_error_is_that_of_black(rows: [Row], budget: Int, noise_floor: NoiseFloor) {
+  claim if encode(rows, budget, noise_floor) returns encoding {
+    identical(encoding.errors[0], error_of(from_terms([]), rearrange(rows), noise_floor))
+  }
+}
+
+// Each later error is real too: it's that of the bytes that a budget for that many terms gives.
+pub proof fn every_error_is_after_rounding(
+  rows: [Row],
+  budget: Int,
+  noise_floor: NoiseFloor,
+  count: Size,
+) {
+  require count >= 1
+
+  claim if encode(rows, budget, noise_floor) returns encoding {
+    if count <= encoding.term_count() {
+      if encode(rows, 8 + 126 * count, noise_floor) returns earlier {
+        earlier.term_count() == count
+          and identical(
+            encoding.errors[count],
+            error_of(decode(earlier.bytes), rearrange(rows), noise_floor),
+          )
+      }
+    }
+  }
+}
+
+pub proof fn a_larger_budget_is_never_worse(
+  rows: [Row],
+  small: Int,
+  large: Int,
+  noise_floor: NoiseFloor,
+) {
+  require small <= large
+
+  claim if encode(rows, small, noise_floor) returns first {
+    if encode(rows, large, noise_floor) returns second {
+      identical(first.error(), second.error()) or second.error() < first.error()
+    }
   }
 }

@@ -22,11 +22,19 @@ pub fn select(points: [Point], max_terms: Int, noise_floor: NoiseFloor) -> Selec
     error_of(from_terms(result.terms), points, noise_floor),
   )
 
+  // Every budget goes through the same stages, until it's used up or there are no more.
+  claim every n, error in result.errors {
+    stage_at(n, points, noise_floor) is some(stage) and identical(error, stage.error)
+  }
+
+  claim result.errors.size > max_terms or stage_at(result.errors.size, points, noise_floor) is none
+
   sums = moments.of(points, noise_floor)
   var stage = first_stage(points, sums, noise_floor)
   var errors: List<F64> = [stage.error]
   while errors.size <= max_terms {
     invariant stage.terms.size == stage.fit.term_count() * term_size
+    invariant stage_at(errors.size - 1, points, noise_floor) is some(at) and identical(at, stage)
 
     stage = stage.next(points, sums, noise_floor) else break
     errors.push(stage.error)
@@ -37,6 +45,14 @@ pub fn select(points: [Point], max_terms: Int, noise_floor: NoiseFloor) -> Selec
 
 // Where the search stands with some number of terms. It doesn't know the budget.
 data Stage { fit: Fit, rng: random.Rng, terms: List<u8>, error: F64 }
+
+// The stage with this many terms, if a search with no budget gets that far.
+spec fn stage_at(term_count: Int, points: [Point], noise_floor: NoiseFloor) -> Stage? {
+  sums = moments.of(points, noise_floor)
+  if term_count <= 0 { return first_stage(points, sums, noise_floor) }
+  before = try stage_at(term_count - 1, points, noise_floor)
+  before.next(points, sums, noise_floor)
+}
 
 fn first_stage(points: [Point], sums: Moments, noise_floor: NoiseFloor) -> Stage {
   error = error_of(from_terms([]), points, noise_floor)
@@ -58,6 +74,10 @@ fn Stage.next(self, points: [Point], sums: Moments, noise_floor: NoiseFloor) -> 
   // It gives up after exactly six tries.
   claim Fit.grow.calls.size <= 6
   claim if result is none { Fit.grow.calls.size == 6 }
+
+  // `stage_at` relies on these.
+  claim never panics
+  claim terminates
 
   var rng = @rng
   for _ in 0..max_misses {
