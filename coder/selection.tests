@@ -38,3 +38,24 @@ test "the count of tries starts again after each term" {
   expect tries_for_second_term(points) == 6
   expect select(points, 3, 0.01).terms.size == 3 * term_size
 }
+
+// If it did, a term that isn't needed could be kept without a lookup.
+test "the least error that the sums allow never exceeds that of real lookups" {
+  (size, floor) = each((F32(1), F32(0.01)), (F32(1e-43), F32(1e-45)), (F32(1e27), F32(1e-45)))
+  noise = each(0.0, 4.0)
+  var rng = random.new(1), points = moments.random_points(edit rng, 12)
+  for edit point in points {
+    for edit value in point.reflectance { value = size * F32(1.0 + noise * F64(value)) }
+  }
+
+  sums = moments.of(points, floor)
+  var fit = Fit(sums)
+  for _ in 0..3 {
+    terms = fit.grow(sums, edit rng) else continue
+    for index, squares in fit.squared_errors_without_each(sums) {
+      var others = copy terms
+      others.remove_range(index * term_size, (index + 1) * term_size)
+      expect least_error(squares, points.size, floor) <= error_of(from_terms(others), points, floor)
+    }
+  }
+}
