@@ -1,0 +1,23 @@
+// Prints the number of cores, and then all that mustn't depend on it. test/cores.sh runs this.
+
+import codec
+import cores
+import luster
+import /coder/measurements { rearrange }
+import /coder/moments
+import /coder/term { Term }
+import /demo/pearl
+
+fn main() {
+  // This has more batches of points than the sums have parts.
+  rows = pearl.measure(50, 0.01)
+  encoding = luster.encode(rows, 1024)
+  Console.print("{cores.count()}")
+  Console.print(codec.hex(encoding.bytes))
+  Console.print("{encoding.errors.map(error => error.bits())}")
+
+  // A last bit in the sums changes the bytes of very few tables, so those are compared too.
+  sums = moments.of(rearrange(rows), 0.01)
+  Console.print("{sums.constant.bits()}")
+  Console.print("{sums.given_shape(Term.filled(1.0)).diagonal.map(sum => sum.bits())}")
+}
