@@ -62,6 +62,13 @@ test "terms are added until the budget runs out, and each lowers the error of th
   }
 }
 
+test "the error of a table of several batches counts each row once" {
+  rows = scattered_rows(1, 40_000)
+  encoding = encode(rows, room_for(1))
+  expect encoding.term_count() == 1
+  expect plain_error(encoding.bytes, rows).is_near(encoding.error(), 1e-12)
+}
+
 test "a plain table leaves most of a huge budget unused" {
   set_time_limit(120s)
   rows = scattered_rows(1, 500).map(row => Row { ..row, reflectance: [0.3, 0.2, 0.0] })

@@ -71,3 +71,9 @@ test "no point is lost between batches" {
   (term, points) = (random_term(edit rng), random_points(edit rng, 2 * batch_size + 1))
   expect excess_by_moments(term, points).is_near(plain_excess(term, points), 1e-2)
 }
+
+test "the order of the batches doesn't change the weights for brightness" {
+  var rng = random.new(1)
+  points = random_points(edit rng, batch_size + 1)
+  expect of(points, 0.25).brightness_weights() == of(points.reversed(), 0.25).brightness_weights()
+}

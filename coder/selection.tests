@@ -41,9 +41,10 @@ test "the count of tries starts again after each term" {
 
 // If it did, a term that isn't needed could be kept without a lookup.
 test "the least error that the sums allow never exceeds that of real lookups" {
-  (size, floor) = each((F32(1), F32(0.01)), (F32(1e-43), F32(1e-45)), (F32(1e27), F32(1e-45)))
+  size = each(F32(1e-43), 1.0, 1e27)
+  floor = each(F32(1e-45), 1e-10, 0.01)
   noise = each(0.0, 4.0)
-  var rng = random.new(1), points = moments.random_points(edit rng, 12)
+  var rng = random.new(1), points = moments.random_points(edit rng, each(1, 2, 12))
   for edit point in points {
     for edit value in point.reflectance { value = size * F32(1.0 + noise * F64(value)) }
   }
