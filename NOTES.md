@@ -7,9 +7,9 @@
 
 ## Rules that must always hold
 1. Swapping the light and the viewer gives exactly the same decoded value.
-2. No decoded reflectance is negative, whatever bytes it came from.
+2. No decoded reflectance is negative, infinite or NaN, whatever bytes it came from.
 3. Unmeasured angles have no influence on the fit.
-4. A term is kept only if it lowers the error after rounding.
+4. A term is kept only if it lowers the error after rounding: the error is lower than it was before the term was added, and leaving out any kept term raises it.
 5. The encoded bytes never exceed the budget.
 6. Damaged bytes never crash the renderer.
 
@@ -21,4 +21,5 @@
 - A larger budget never gives a larger error. The same rows in the same order give the same bytes, on any number of cores.
 - The encoder stops short of the budget once six tries in a row fail to give a term that's worth keeping.
 - A table that's black everywhere has no terms, and takes 8 bytes.
+- A table with zeros beside values some 1e20 times the noise floor can get no terms either. It then decodes as black, and its reported error is large.
 - The fit gives up a little accuracy to keep each curve smooth, and each term from being far brighter than what was measured.

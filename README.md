@@ -51,16 +51,36 @@ The demo encodes a made-up pearl, and draws it above its decoded twin in pearls.
 
 ## What's proved
 
-- Swapping the light and the viewer gives exactly the same `reflectance`.
-- No lookup, alone or in a batch, is negative or NaN, whatever bytes it came from.
+Of lookups, whatever bytes they came from:
+
+- A batch gives the same bits as single lookups.
+- Swapping the light and the viewer gives exactly the same value, alone or in a batch.
+- No value is negative, infinite or NaN, however many terms there are. It's black if either direction is below the surface.
+- Lookups don't allocate.
+
+Of encoding:
+
 - Two tables that differ only in their unmeasured rows have the same encoding.
-- Each added term lowers the reported error. The bytes always decode, and their reported error is that of the decoded curves. The error's formula is only tested.
-- The bytes never exceed the budget.
+- The bytes never exceed the budget, and always decode.
+- Each added term lowers the error after rounding. `errors[0]` is the error with no terms, `errors[n]` is that of the decoded bytes that a budget for n terms gives, and each is below the one before.
+- A larger budget never gives a larger error.
+- The search for another term makes at most six tries, and gives up only after the sixth.
 - `encode` refuses exactly these: a budget under 134 bytes, a table with no measured row, and a measured row that's below the surface or has a value outside 0 to 1e28.
-- No input makes `decode` or `reflectance` panic, short of running out of memory, and lookups don't allocate.
+
+`encode`, `decode` and both kinds of lookup always end, and no table, budget, bytes or directions make them panic, short of running out of memory.
+
+The proofs stop at the package's own functions for reading the curves and measuring the error. That those follow the format and the formula above is only tested. They also assume Stet's libraries, and that parallel work gives a plain loop's result.
+
+## What's checked at run time
+
+A caller's mistake in one of these is a panic: a batch's three lists have the same size, the noise floor is positive and finite, and the angles given to `Direction.from_degrees` are finite.
 
 ## What's only tested
 
-- Lookups are finite and match a plain reading of the format. A batch gives the same bits as single lookups, so it can be swapped too.
-- How well the curves fit, that the budget gets used, that leaving out any one term raises the error, and that `encode` doesn't panic. All the tables in the tests are made up, and none is from a real instrument.
+- Lookups match a plain reading of the format. The reported error matches its formula, and is from 0 to 1, so never NaN.
+- Leaving out any one kept term raises the error. The encoder checks this for every proposal: by the fit's sums where a term's gain is well above rounding, and by real lookups where it isn't. The margin between the two is only tested, and so is the result, on 400 small tables where rounding or noise is often as large as the gain.
+- The bytes and errors are the same on 1, 2, 3, 4 and 16 cores, for one table of 250,000 rows.
+- How well the curves fit, and that the tries find enough terms to use the budget. All the tables in the tests are made up, and none is from a real instrument.
 - Bytes that are cut short or have a flipped bit are refused.
+
+`stet prove` checks the proofs. `stet test --scripts` runs the tests, including the programs in checks/.
