@@ -26,6 +26,8 @@ pub fn a_batch_can_be_swapped(
 
   material.reflectances(lights, views, edit out)
   material.reflectances(views, lights, edit swapped)
+
+  // Each value is that of a single lookup, which can be swapped.
   prove every i in 0..out.size { identical(out[i], swapped[i]) } by {
     light_and_viewer_can_be_swapped(material, lights[i], views[i])
   }

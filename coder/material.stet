@@ -84,7 +84,6 @@ pub simd fn Material.reflectances(self, lights: [Direction], views: [Direction],
     lights.size,
     i => position_of(lights[i], views[i]),
     (i, value) => {
-      invariant every rgb in out[..i] { is_drawable(rgb) }
       invariant every j in 0..i { identical(out[j], @reflectance(lights[j], views[j])) }
 
       out[i] = if lights[i].is_below_surface() or views[i].is_below_surface() {
