@@ -83,6 +83,12 @@ test "a black table needs no terms" {
   expect plain_error(encoding.bytes, rows) == 0.0
 }
 
+test "a color that's zero everywhere doesn't black out the others" {
+  (red, floor) = each((F32(1), F32(1e-10)), (F32(6e6), F32(0.01)), (F32(1e28), F32(1e-45)))
+  rows = scattered_rows(1, 100).map(row => Row { ..row, reflectance: [red, red / 2.0, 0.0] })
+  expect plain_error(encode(rows, room_for(1), floor).bytes, rows, floor) < 0.001
+}
+
 test "unmeasured rows don't change a byte" {
   measured = scattered_rows(1, 300)
   below = Direction.from_degrees(150.0, 0.0)

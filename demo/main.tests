@@ -1,4 +1,4 @@
-import luster { Direction }
+import luster { Direction, Row }
 import random
 
 test "the encoded pearl looks like the real one" {
@@ -30,4 +30,15 @@ test "there's no glint near the horizon, where nothing was measured" {
     view = Direction.from_degrees(80.0 + 10.0 * rng.float(), 180.0 * rng.float())
     expect material.reflectance(light, view)[1] < 5.0 * pearl.reflectance(light, view)[1]
   }
+}
+
+test "a pearl whose holder casts a shadow near the horizon gets all its terms" {
+  rows = pearl.measure(30, 0.0).map(row => {
+    is_shadowed = row.reflectance is not none and min(row.light.z, row.view.z) < 0.2
+    if is_shadowed { Row { ..row, reflectance: [0.0; 3] } } else { row }
+  })
+
+  // No few products can follow the shadow's edge, so much of the error has to stay.
+  encoding = luster.encode(rows, budget)
+  expect encoding.term_count() == 8 and encoding.error() < 0.22
 }
