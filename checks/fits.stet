@@ -1,0 +1,79 @@
+// Checks how well drawn tables are fitted. The claims can't, since they all allow an encoding with
+// no terms. test/fits.sh runs this.
+
+import luster { Direction, NoiseFloor, Rgb, Row }
+import parallel
+import random
+import /coder/container
+import /demo/pearl
+
+data Wrong { what: Text }
+
+Wrong is Shown {
+  fn text(self) -> Text { @what }
+}
+
+fn main() {
+  _ = parallel.filled_by(300, check_known_term)
+  _ = parallel.filled_by(60, check_highlight)
+}
+
+const floors: List<NoiseFloor> = [0.01, 1e-4, 1e-8, 1e-20, 1e-45]
+
+// A table that was looked up in one term needs only one, wherever it's dark and whatever its floor.
+fn check_known_term(seed: Int) {
+  var rng = random.new(seed)
+  term = concat([curve(edit rng, 40, 1), curve(edit rng, 24, 3), curve(edit rng, 8, 1)])
+  known = luster.decode(container.wrap(term))
+  rows = scattered_rows(edit rng, (light, view) => known.reflectance(light, view))
+  errors = luster.encode(rows, luster.min_budget, floors[seed % floors.size]).errors
+  if errors[errors.size - 1] > 0.01 * errors[0] {
+    fail Wrong { what: "known term {seed} has the errors {errors}" }
+  }
+}
+
+// A rounded curve. Each of its runs is a ramp, and may be zero at one end, or all along.
+fn curve(edit rng: random.Rng, knots: Size, runs: Size) -> List<u8> {
+  var bytes: List<u8> = [132, 63]
+  lit_run = rng.below(runs)
+  for run in 0..runs {
+    (first, last, cut) = (rng.below(64), rng.below(64), 1 + rng.below(knots / 2))
+    (from, to) = match rng.below(4) {
+      0 => (cut, knots)
+      1 => (0, knots - cut)
+      2 if run != lit_run => (0, 0)
+      else => (0, knots)
+    }
+
+    for i in 0..knots {
+      bytes.push(if from <= i < to { u8(first + (last - first) * i / knots) } else { 255 })
+    }
+  }
+
+  bytes
+}
+
+fn scattered_rows(edit rng: random.Rng, shine: fn(Direction, Direction) -> Rgb) -> List<Row> {
+  List.filled_by(3000, _ => {
+    light = Direction.from_degrees(89.0 * rng.float(), 0.0)
+    view = Direction.from_degrees(89.0 * rng.float(), 180.0 * rng.float())
+    Row { light, view, reflectance: shine(light, view) }
+  })
+}
+
+// A coarse table has rows in the middle of the highlight, and none close beside it. The knots there
+// hardly affect the error, so it doesn't show if they make a glint.
+fn check_highlight(seed: Int) {
+  rows = pearl.measure(8 + seed % 15, [0.0, 0.03][seed / 15 % 2])
+  material = luster.decode(luster.encode(rows, [512, 1024][seed / 30]).bytes)
+  for zenith in 10..=70 by 5 {
+    light = Direction.from_degrees(F64(zenith), 0.0)
+    middle = pearl.reflectance(light, Direction.from_degrees(F64(zenith), 180.0))[1]
+    for tenths in 0..100 {
+      view = Direction.from_degrees(F64(zenith) + F64(tenths) / 10.0, 180.0)
+      if material.reflectance(light, view)[1] > 5.0 * middle {
+        fail Wrong { what: "coarse table {seed} has a glint at {zenith} degrees" }
+      }
+    }
+  }
+}
