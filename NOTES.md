@@ -21,5 +21,4 @@
 - A larger budget never gives a larger error. The same rows in the same order give the same bytes, on any number of cores.
 - The encoder stops short of the budget once six tries in a row fail to give a term that's worth keeping.
 - A table that's black everywhere has no terms, and takes 8 bytes.
-- A table with zeros beside values some 1e20 times the noise floor can get no terms either. It then decodes as black, and its reported error is large.
 - The fit gives up a little accuracy to keep each curve smooth, and each term from being far brighter than what was measured.

@@ -171,9 +171,17 @@ test "leaving out any term that was kept raises the error" {
   expect_every_term_is_needed(encoding, rows)
 }
 
-// Each of these once kept a term that changed nothing, or that raised the error.
+// Judged by the fit's sums alone, the last three keep a term that doesn't lower the error. If a
+// change to the fit alters that, look for other colors that do.
 test "a term isn't kept for a gain that a lookup rounds away" {
-  color: Rgb = each([F32(3), 4.0, 2.0], [F32(5), 5.0, 4.0], [F32(4), 6.0, 9.0])
+  color: Rgb = each(
+    [F32(3), 4.0, 2.0],
+    [F32(5), 5.0, 4.0],
+    [F32(4), 6.0, 9.0],
+    [F32(2), 5.0, 7.0],
+    [F32(5), 1.0, 5.0],
+    [F32(5), 6.0, 3.0],
+  )
   (light, view) = (Direction.from_degrees(0.0, 0.0), Direction.from_degrees(45.0, 0.0))
   rows = [Row { light, view, reflectance: color }]
   encoding = encode(rows, room_for(4))

@@ -11,12 +11,14 @@ import ./term {
   term_size,
 }
 
-// Two light costs, in `Fit.cost_unit`s, keep a term tame where the measurements leave it free. The
-// first is for a jump between neighboring knots. The second is for the term's brightness. Without
-// it, peaks in two curves that no measurement sees together can multiply into a glint that's
-// hundreds of times too bright.
+// Two light costs, as shares of the squared error, keep a term tame where the measurements leave it
+// free. The first is for a jump between neighboring knots. The second is for the term's brightness.
+// Without it, peaks in two curves that no measurement sees together can multiply into a glint
+// that's hundreds of times too bright.
 const jump_cost = 0.001
 const brightness_cost = 0.1
+
+data Costs { jump: F64, brightness: F64 }
 
 // A sweep refits every term once. With many terms, each new one disturbs the others less.
 fn sweeps_for(term_count: Size) -> Int { (320 / term_count).clamp(4, 30) }
@@ -45,13 +47,13 @@ pub fn Fit.grow(edit self, moments: Moments, edit rng: random.Rng) -> List<u8>? 
   claim @term_count() == (old self).term_count() + 1
   claim if result is some(bytes) { bytes.size == @term_count() * term_size }
 
-  var newest = Member { term: seed(moments, edit rng), product: empty_grid() }
-  cost_unit = @cost_unit(moments)
-  for _ in 0..seed_refits { newest.refit(moments, edit @residual, cost_unit, :overshoot) }
+  var newest = Member { term: Term.filled(0.0), product: empty_grid() }
+  costs = @costs(moments)
+  newest.start(moments, edit @residual, costs, edit rng)
   @members.push(newest)
   for _ in 0..sweeps_for(@members.size) {
     for edit member in @members {
-      if member.term.peak() == 0.0 { member.term = seed(moments, edit rng) }
+      if member.term.peak() == 0.0 { member.start(moments, edit @residual, costs, edit rng) }
     }
 
     @sweep(moments, :overshoot)
@@ -65,15 +67,16 @@ pub fn Fit.grow(edit self, moments: Moments, edit rng: random.Rng) -> List<u8>? 
 }
 
 fn Fit.sweep(edit self, moments: Moments, step: Step) {
-  cost_unit = @cost_unit(moments)
-  for edit member in @members { member.refit(moments, edit @residual, cost_unit, step) }
+  costs = @costs(moments)
+  for edit member in @members { member.refit(moments, edit @residual, costs, step) }
 }
 
 // The costs follow the squared error, so that they fade as the fit improves. They stay above 0, to
 // decide the free knots even in an exact fit. Past a few terms their total stops growing, or it
 // would outweigh what another term can gain.
-fn Fit.cost_unit(self, moments: Moments) -> F64 {
-  max(@squared_error(moments), 1e-6 * moments.constant) * 3.0 / F64(max(@members.size, 3))
+fn Fit.costs(self, moments: Moments) -> Costs {
+  unit = max(@squared_error(moments), 1e-6 * moments.constant) * 3.0 / F64(max(@members.size, 3))
+  Costs { jump: jump_cost * unit, brightness: brightness_cost * unit }
 }
 
 fn Fit.squared_error(self, moments: Moments) -> F64 {
@@ -104,6 +107,22 @@ simd fn along_color(term: Term, grid: Grid) -> [F64; color_knots] {
   sum
 }
 
+// Gives the member a new term. That has to stay faint until it has learned to avoid the dark
+// points, which weigh the most. So it pays nothing for jumps yet, or they would flatten it before
+// it could.
+fn Member.start(
+  edit self,
+  moments: Moments,
+  edit residual: Grid,
+  costs: Costs,
+  edit rng: random.Rng,
+) {
+  @term = seed(moments, edit rng)
+  for _ in 0..seed_refits {
+    @refit(moments, edit residual, Costs { ..costs, jump: 0.0 }, :overshoot)
+  }
+}
+
 // A new term starts with a bump in each color, and its other curves then find where that helps.
 fn seed(moments: Moments, edit rng: random.Rng) -> Term {
   var color = [0.0; color_knots]
@@ -114,18 +133,32 @@ fn seed(moments: Moments, edit rng: random.Rng) -> Term {
     }
   }
 
-  Term { gloss: [moments.brightest(); gloss_knots], color, balance: [1.0; balance_knots] }
+  // The gloss is fitted first, so it finds its own dark stretches.
+  (ceilings, brightest) = (moments.ceilings(), moments.brightest())
+  var balance = [1.0; balance_knots]
+  dim(edit color, ceilings.color, dark_share * brightest)
+  dim(edit balance, ceilings.balance, dark_share * brightest)
+  Term { gloss: [brightest; gloss_knots], color, balance }
+}
+
+// A stretch of a curve is dark if all that was measured there is below this share of the brightest.
+const dark_share = 0.001
+
+fn dim<n>(edit curve: [F64; n], ceilings: [F64; n], dark: F64) {
+  for i, ceiling in ceilings {
+    if 0.0 < ceiling < dark { curve[i] *= ceiling / dark }
+  }
 }
 
 // Takes the member out of the residual, improves each of its curves, and puts it back.
-simd fn Member.refit(edit self, moments: Moments, edit residual: Grid, cost_unit: F64, step: Step) {
+simd fn Member.refit(edit self, moments: Moments, edit residual: Grid, costs: Costs, step: Step) {
   for at, row in @product { add_scaled(edit residual[at], row, 1.0) }
   edit term = @term
   term.even_out()
   sums = moments.given_color(term.color)
   pulls = residual.map(row => math.dot(row, term.color))
   weights = moments.brightness_weights()
-  color_cost = brightness_cost * cost_unit * squares(term.color, weights.color)
+  color_cost = costs.brightness * squares(term.color, weights.color)
 
   var gloss = given_curve<gloss_knots>(
     term.balance,
@@ -133,7 +166,7 @@ simd fn Member.refit(edit self, moments: Moments, edit residual: Grid, cost_unit
     (i, k) => pulls[i * balance_knots + k],
   )
   gloss.shrink(weights.gloss, color_cost * squares(term.balance, weights.balance))
-  gloss.smooth(term.gloss, gloss_knots, jump_cost * cost_unit)
+  gloss.smooth(term.gloss, gloss_knots, costs.jump)
   improve(edit term.gloss, gloss, step, edit @rounded[..color_start])
   gloss_squares = squares(term.gloss, weights.gloss)
 
@@ -143,13 +176,13 @@ simd fn Member.refit(edit self, moments: Moments, edit residual: Grid, cost_unit
     (k, i) => pulls[i * balance_knots + k],
   )
   balance.shrink(weights.balance, color_cost * gloss_squares)
-  balance.smooth(term.balance, balance_knots, jump_cost * cost_unit)
+  balance.smooth(term.balance, balance_knots, costs.jump)
   improve(edit term.balance, balance, step, edit @rounded[balance_start..])
 
   var color = Quadratic { matrix: moments.given_shape(term), target: along_color(term, residual) }
-  shape_cost = brightness_cost * cost_unit * gloss_squares * squares(term.balance, weights.balance)
+  shape_cost = costs.brightness * gloss_squares * squares(term.balance, weights.balance)
   color.shrink(weights.color, shape_cost)
-  color.smooth(term.color, spread_knots, jump_cost * cost_unit)
+  color.smooth(term.color, spread_knots, costs.jump)
   improve(edit term.color, color, step, edit @rounded[color_start..balance_start])
 
   moments.multiply(term, edit @product)

@@ -31,11 +31,9 @@ pub type Moments {
   pub readonly target: Grid,  // b
   pub readonly constant: F64 = 0.0,
 
-  // For each knot of each curve, about how many points touch it.
-  coverage: Term = Term.filled(0.0),
-
-  // The brightest measurement between each gloss knot and the next, plus the noise floor.
-  peaks: [F64; gloss_knots] = [0.0; gloss_knots],
+  // The brightest measurement between each knot of each curve and the next, plus the noise floor.
+  // It's 0 where there's none.
+  peaks: Term = Term.filled(0.0),
 } where bands.size == gloss_pairs * balance_pairs
 
 const batch_size = 16_384
@@ -60,14 +58,14 @@ fn Moments.add(edit self, point: Point, noise_floor: NoiseFloor) {
   gloss = corners_of(point.position.gloss, gloss_knots)
   spread = corners_of(point.position.spread, spread_knots)
   balance = corners_of(point.position.balance, balance_knots)
-  gloss.cover(edit @coverage.gloss)
-  balance.cover(edit @coverage.balance)
   for channel, measured in point.reflectance {
-    spread.cover(edit @coverage.color.chunk(channel, spread_knots))
     weight = weight_of(measured, noise_floor)
-    @peaks[gloss.first] = max(@peaks[gloss.first], F64(measured) + F64(noise_floor))
     @constant += weight * F64(measured) * F64(measured)
     at = channel * spread_knots + spread.first
+    size = F64(measured) + F64(noise_floor)
+    raise(edit @peaks.gloss[gloss.first], size)
+    raise(edit @peaks.color[at], size)
+    raise(edit @peaks.balance[balance.first], size)
     for i, gloss_share in gloss.pairs {
       for k, balance_share in balance.pairs {
         share = weight * gloss_share * balance_share
@@ -100,10 +98,7 @@ inline fn corners_of(coordinate: Unit, knots: u8) -> Corners {
   Corners { first: spot.knot, knots: [near, far], pairs: [near * near, near * far, far * far] }
 }
 
-inline fn Corners.cover(self, edit coverage: [F64]) {
-  coverage[@first] += @pairs[0]
-  coverage[@first + 1] += @pairs[2]
-}
+inline fn raise(edit peak: F64, size: F64) { peak = max(peak, size) }
 
 simd fn Moments.merge(edit self, other: Moments) {
   for i, band in other.bands {
@@ -112,30 +107,56 @@ simd fn Moments.merge(edit self, other: Moments) {
   }
 
   for i, target in other.target { add_scaled(edit @target[i], target, 1.0) }
-  for i, peak in other.peaks { @peaks[i] = max(@peaks[i], peak) }
-  for i, count in other.coverage.gloss { @coverage.gloss[i] += count }
-  for j, count in other.coverage.color { @coverage.color[j] += count }
-  for k, count in other.coverage.balance { @coverage.balance[k] += count }
+  for i, peak in other.peaks.gloss { raise(edit @peaks.gloss[i], peak) }
+  for j, peak in other.peaks.color { raise(edit @peaks.color[j], peak) }
+  for k, peak in other.peaks.balance { raise(edit @peaks.balance[k], peak) }
   @constant += other.constant
 }
 
-pub fn Moments.brightest(self) -> F64 { @peaks.max() else panic("a curve has knots") }
+pub fn Moments.brightest(self) -> F64 { @peaks.gloss.max() else panic("a curve has knots") }
+
+// For each knot, the brightest measurement on its darker side. It's 0 if neither side has any.
+pub fn Moments.ceilings(self) -> Term {
+  Term {
+    gloss: darker_sides(@peaks.gloss),
+    color: darker_sides(@peaks.color),
+    balance: darker_sides(@peaks.balance),
+  }
+}
+
+// The last knot of a color has no peak, so one color doesn't reach into the next.
+fn darker_sides<n>(peaks: [F64; n]) -> [F64; n] {
+  var sides = peaks
+  for i in 1..n {
+    before = peaks[i - 1]
+    if before > 0.0 and (sides[i] == 0.0 or before < sides[i]) { sides[i] = before }
+  }
+
+  sides
+}
 
 // Weights for the square of each knot. A term's three weighted sums multiply to its mean square,
 // relative to the brightest measurement that's at least as far from the mirror direction. A knot
-// that no point touches has no weight.
+// with no point on either side has no weight. One that points barely touch has its full weight,
+// since it would have to be huge to make a difference to them.
 pub fn Moments.brightness_weights(self) -> Term {
-  var weights = @coverage
-  for edit weight in weights.gloss { weight = min(weight, 1.0) / F64(gloss_knots) }
-  for edit weight in weights.color { weight = min(weight, 1.0) / F64(color_knots) }
-  for edit weight in weights.balance { weight = min(weight, 1.0) / F64(balance_knots) }
+  var weights = @ceilings()
+  share_evenly(edit weights.gloss)
+  share_evenly(edit weights.color)
+  share_evenly(edit weights.balance)
   var brightest = 0.0
   for i in reverse 0..gloss_knots {
-    brightest = max(brightest, @peaks[max(i - 1, 0)])
+    brightest = max(brightest, @peaks.gloss[max(i - 1, 0)])
     if weights.gloss[i] > 0.0 { weights.gloss[i] /= brightest * brightest }
   }
 
   weights
+}
+
+fn share_evenly<n>(edit weights: [F64; n]) {
+  for edit weight in weights {
+    if weight > 0.0 { weight = 1.0 / F64(n) }
+  }
 }
 
 // Sets `product` to Ax, for a term's values x.

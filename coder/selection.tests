@@ -22,19 +22,19 @@ fn tries_for_second_term(points: [Point]) -> Int {
 // One term fits a single point but for its rounding, so a second one takes luck. If a change to the
 // fit alters these counts, look for other colors that have them.
 test "a term that takes six tries is found" {
-  points = straight_on(1.0, 2.0, 1.0)
+  points = straight_on(5.0, 5.0, 9.0)
   expect tries_for_second_term(points) == 6
   expect select(points, 2, 0.01).terms.size == 2 * term_size
 }
 
 test "a term that would take seven tries isn't" {
-  points = straight_on(3.0, 9.0, 5.0)
+  points = straight_on(1.0, 5.0, 11.0)
   expect tries_for_second_term(points) == 7
   expect select(points, 2, 0.01).terms.size == term_size
 }
 
 test "the count of tries starts again after each term" {
-  points = straight_on(8.0, 9.0, 4.0)
+  points = straight_on(8.0, 12.0, 2.0)
   expect tries_for_second_term(points) == 6
   expect select(points, 3, 0.01).terms.size == 3 * term_size
 }
