@@ -69,6 +69,15 @@ test "the error of a table of several batches counts each row once" {
   expect plain_error(encoding.bytes, rows).is_near(encoding.error(), 1e-12)
 }
 
+test "a table that fits badly still gets all its terms" {
+  rows = scattered_rows(1, 20_000).map(row => {
+    phase = 20.0 * row.light.z * row.view.z + 9.0 * row.view.y
+    Row { ..row, reflectance: [1.1 + phase.sin(), 1.1 + (1.2 * phase).sin(), 1.1 + phase.cos()] }
+  })
+
+  expect encode(rows, room_for(8)).term_count() == 8
+}
+
 test "a plain table leaves most of a huge budget unused" {
   set_time_limit(120s)
   rows = scattered_rows(1, 500).map(row => Row { ..row, reflectance: [0.3, 0.2, 0.0] })
