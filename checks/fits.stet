@@ -15,6 +15,7 @@ Wrong is Shown {
 
 fn main() {
   _ = parallel.filled_by(300, check_known_term)
+  _ = parallel.filled_by(60, check_rough_table)
   _ = parallel.filled_by(60, check_highlight)
 }
 
@@ -59,6 +60,26 @@ fn scattered_rows(edit rng: random.Rng, shine: fn(Direction, Direction) -> Rgb) 
     view = Direction.from_degrees(89.0 * rng.float(), 180.0 * rng.float())
     Row { light, view, reflectance: shine(light, view) }
   })
+}
+
+// Shadows and ripples cut across the curves, so a few terms leave a large error, and much to gain.
+fn check_rough_table(seed: Int) {
+  var rng = random.new(seed)
+  (height, ripples) = (F32(0.1 + 0.4 * rng.float()), F32(10.0 + 20.0 * rng.float()))
+  rows = pearl.measure(30, 0.01).map(row => {
+    share: F32 = match seed % 3 {
+      0 => if row.light.z < height { 0.0 } else { 1.0 }
+      1 => if min(row.light.z, row.view.z) < height { 0.0 } else { 1.0 }
+      else => 1.1 + (ripples * row.light.z * row.view.z + 9.0 * row.view.y).sin()
+    }
+
+    Row { ..row, reflectance: row.reflectance.map(c => [share * c[0], share * c[1], share * c[2]]) }
+  })
+
+  encoding = luster.encode(rows, 1024, floors[rng.below(2)])
+  if encoding.term_count() < 8 {
+    fail Wrong { what: "rough table {seed} stops short, with the errors {encoding.errors}" }
+  }
 }
 
 // A coarse table has rows in the middle of the highlight, and none close beside it. The knots there
