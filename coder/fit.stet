@@ -73,10 +73,15 @@ fn Fit.sweep(edit self, moments: Moments, step: Step) {
 
 // The costs follow the squared error, so that they fade as the fit improves. They stay above 0, to
 // decide the free knots even in an exact fit. Past a few terms their total stops growing, or it
-// would outweigh what another term can gain.
+// would outweigh what another term can gain. So would the jumps in a table that fits badly, where
+// most of the error is out of any one term's reach.
 fn Fit.costs(self, moments: Moments) -> Costs {
-  unit = max(@squared_error(moments), 1e-6 * moments.constant) * 3.0 / F64(max(@members.size, 3))
-  Costs { jump: jump_cost * unit, brightness: brightness_cost * unit }
+  error = max(@squared_error(moments), 1e-6 * moments.constant)
+  share = 3.0 / F64(max(@members.size, 3))
+  Costs {
+    jump: jump_cost * share * min(error, 0.03 * moments.constant),
+    brightness: brightness_cost * share * error,
+  }
 }
 
 fn Fit.squared_error(self, moments: Moments) -> F64 {
