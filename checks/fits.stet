@@ -1,7 +1,7 @@
 // Checks how well drawn tables are fitted. The claims can't, since they all allow an encoding with
 // no terms. test/fits.sh runs this.
 
-import luster { Direction, NoiseFloor, Rgb, Row }
+import luster { Direction, NoiseFloor, Row }
 import parallel
 import random
 import /coder/container
@@ -14,7 +14,8 @@ Wrong is Shown {
 }
 
 fn main() {
-  _ = parallel.filled_by(300, check_known_term)
+  _ = parallel.filled_by(300, seed => check_known_term(seed, 3000))
+  _ = parallel.filled_by(200, seed => check_known_term(seed, 40_000))
   _ = parallel.filled_by(60, check_rough_table)
   _ = parallel.filled_by(60, check_highlight)
 }
@@ -22,14 +23,19 @@ fn main() {
 const floors: List<NoiseFloor> = [0.01, 1e-4, 1e-8, 1e-20, 1e-45]
 
 // A table that was looked up in one term needs only one, wherever it's dark and whatever its floor.
-fn check_known_term(seed: Int) {
+fn check_known_term(seed: Int, row_count: Size) {
   var rng = random.new(seed)
   term = concat([curve(edit rng, 40, 1), curve(edit rng, 24, 3), curve(edit rng, 8, 1)])
   known = luster.decode(container.wrap(term))
-  rows = scattered_rows(edit rng, (light, view) => known.reflectance(light, view))
+  rows = List.filled_by(row_count, _ => {
+    light = Direction.from_degrees(89.0 * rng.float(), 0.0)
+    view = Direction.from_degrees(89.0 * rng.float(), 180.0 * rng.float())
+    Row { light, view, reflectance: known.reflectance(light, view) }
+  })
+
   errors = luster.encode(rows, luster.min_budget, floors[seed % floors.size]).errors
   if errors[errors.size - 1] > 0.01 * errors[0] {
-    fail Wrong { what: "known term {seed} has the errors {errors}" }
+    fail Wrong { what: "known term {seed}, in {row_count} rows, has the errors {errors}" }
   }
 }
 
@@ -52,14 +58,6 @@ fn curve(edit rng: random.Rng, knots: Size, runs: Size) -> List<u8> {
   }
 
   bytes
-}
-
-fn scattered_rows(edit rng: random.Rng, shine: fn(Direction, Direction) -> Rgb) -> List<Row> {
-  List.filled_by(3000, _ => {
-    light = Direction.from_degrees(89.0 * rng.float(), 0.0)
-    view = Direction.from_degrees(89.0 * rng.float(), 180.0 * rng.float())
-    Row { light, view, reflectance: shine(light, view) }
-  })
 }
 
 // Shadows and ripples cut across the curves, so a few terms leave a large error, and much to gain.

@@ -141,17 +141,18 @@ fn seed(moments: Moments, edit rng: random.Rng) -> Term {
   // The gloss is fitted first, so it finds its own dark stretches.
   (ceilings, brightest) = (moments.ceilings(), moments.brightest())
   var balance = [1.0; balance_knots]
-  dim(edit color, ceilings.color, dark_share * brightest)
-  dim(edit balance, ceilings.balance, dark_share * brightest)
+  dim(edit color, ceilings.color, brightest)
+  dim(edit balance, ceilings.balance, brightest)
   Term { gloss: [brightest; gloss_knots], color, balance }
 }
 
 // A stretch of a curve is dark if all that was measured there is below this share of the brightest.
 const dark_share = 0.001
 
-fn dim<n>(edit curve: [F64; n], ceilings: [F64; n], dark: F64) {
+// Scales a seed's dark stretches down to what was measured there.
+fn dim<n>(edit curve: [F64; n], ceilings: [F64; n], brightest: F64) {
   for i, ceiling in ceilings {
-    if 0.0 < ceiling < dark { curve[i] *= ceiling / dark }
+    if 0.0 < ceiling < dark_share * brightest { curve[i] *= ceiling / brightest }
   }
 }
 
