@@ -31,9 +31,10 @@ fn main() {
 ```
 
 - Reflectance is per steradian, in linear red, green and blue, without the cosine of the light's angle. The surface is taken to have no grain.
+- Pass a reading that failed as `none`, and never as 0. A zero counts as a measurement, and darkens the angles around it.
 - `Direction.of(x, y, z)` makes a direction from a vector.
 - `material.reflectances(lights, views, edit out)` looks up a batch, about twice as fast.
-- `encoding.error()` is the root mean square of `(decoded - measured) / (measured + noise_floor)`. The floor is `encode`'s third argument, 0.01 unless you give it. Scale it if your values are in other units.
+- `encoding.error()` is the root mean square of `(decoded - measured) / (measured + noise_floor)`. The floor is `encode`'s third argument, 0.01 unless you give it. Scale it if your values are in other units. Check the error, since `encode` doesn't refuse a poor fit.
 - An encoding takes 8 bytes, and 126 for each term. The format is described in coder/container.stet, term.stet and log_scale.stet.
 
 ## Try it
@@ -45,8 +46,8 @@ The demo encodes a made-up pearl, and draws it above its decoded twin in pearls.
 
 | Bytes | Terms | Error | Encoding | One lookup | In a batch |
 |-:|-:|-:|-:|-:|-:|
-| 512 | 4 | 1.85% | 0.2 s | 31 ns | 14 ns |
-| 1,016 | 8 | 0.47% | 0.3 s | 31 ns | 14 ns |
+| 512 | 4 | 1.89% | 0.2 s | 31 ns | 14 ns |
+| 1,016 | 8 | 0.46% | 0.3 s | 31 ns | 14 ns |
 | 2,024 | 16 | 0.30% | 0.8 s | 36 ns | 17 ns |
 
 ## What's proved
@@ -56,7 +57,7 @@ Of lookups, whatever bytes they came from:
 - A batch gives the same bits as single lookups.
 - Swapping the light and the viewer gives exactly the same value, alone or in a batch.
 - No value is negative, infinite or NaN, however many terms there are. It's black if either direction is below the surface.
-- Lookups don't allocate.
+- Lookups don't allocate. The compiler checks that for this package's own build.
 
 Of encoding:
 
@@ -69,6 +70,8 @@ Of encoding:
 
 `encode`, `decode` and both kinds of lookup always end, and no table, budget, bytes or directions make them panic, short of running out of memory.
 
+No proof says that the fit is good or that the budget is used: an encoding with no terms would meet them all.
+
 The proofs stop at the package's own functions for reading the curves and measuring the error. That those follow the format and the formula above is only tested. They also assume Stet's libraries, and that parallel work gives a plain loop's result.
 
 ## What's checked at run time
@@ -80,7 +83,7 @@ A caller's mistake in one of these is a panic: a batch's three lists have the sa
 - Lookups match a plain reading of the format. The reported error matches its formula, and is from 0 to 1, so never NaN.
 - Leaving out any one kept term raises the error. The encoder checks this for every proposal: by the fit's sums where a term's gain is well above rounding, and by real lookups where it isn't. The margin between the two is only tested, and so is the result, on 400 small tables where rounding or noise is often as large as the gain.
 - The bytes and errors are the same on 1, 2, 3, 4 and 16 cores, for one table of 250,000 rows.
-- How well the curves fit, and that the tries find enough terms to use the budget. All the tables in the tests are made up, and none is from a real instrument.
+- How well the curves fit, and that the tries find enough terms to use the budget. That includes 500 tables that were made from one term with zeros in it, 60 with shadows or ripples, and 60 coarse ones that mustn't have a glint beside the highlight. All the tables in the tests are made up, and none is from a real instrument.
 - Bytes that are cut short or have a flipped bit are refused.
 
 `stet prove` checks the proofs. `stet test --scripts` runs the tests, including the programs in checks/.
