@@ -64,6 +64,7 @@ Of encoding:
 - Two tables that differ only in their unmeasured rows have the same encoding.
 - The bytes never exceed the budget, and always decode.
 - Each added term lowers the error after rounding. `errors[0]` is the error with no terms, `errors[n]` is that of the decoded bytes that a budget for n terms gives, and each is below the one before.
+- Leaving out any one kept term raises the error. The encoder checks that by real lookups for every proposal.
 - A larger budget never gives a larger error.
 - The search for another term makes at most six tries, and gives up only after the sixth.
 - `encode` refuses exactly these: a budget under 134 bytes, a table with no measured row, and a measured row that's below the surface or has a value outside 0 to 1e28.
@@ -81,7 +82,6 @@ A caller's mistake in one of these is a panic: a batch's three lists have the sa
 ## What's only tested
 
 - Lookups match a plain reading of the format. The reported error matches its formula, and is from 0 to 1, so never NaN.
-- Leaving out any one kept term raises the error. The encoder checks this for every proposal: by the fit's sums where a term's gain is well above rounding, and by real lookups where it isn't. The margin between the two is only tested, and so is the result, on 400 small tables where rounding or noise is often as large as the gain.
 - The bytes and errors are the same on 1, 2, 3, 4 and 16 cores, for one table of 250,000 rows.
 - How well the curves fit, and that the tries find enough terms to use the budget. That includes 500 tables that were made from one term with zeros in it, 60 with shadows or ripples, and 60 coarse ones that mustn't have a glint beside the highlight. All the tables in the tests are made up, and none is from a real instrument.
 - Bytes that are cut short or have a flipped bit are refused.

@@ -180,8 +180,7 @@ test "leaving out any term that was kept raises the error" {
   expect_every_term_is_needed(encoding, rows)
 }
 
-// Judged by the fit's sums alone, the last three keep a term that doesn't lower the error. If a
-// change to the fit alters that, look for other colors that do.
+// With one row, a later term's gain is often no larger than the rounding of a lookup.
 test "a term isn't kept for a gain that a lookup rounds away" {
   color: Rgb = each(
     [F32(3), 4.0, 2.0],

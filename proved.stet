@@ -1,8 +1,10 @@
 // The rules that compare two calls. This file is only here for its proofs.
 
 import ./luster { Direction, Material, NoiseFloor, Rgb, Row, decode, encode }
+import ./coder/container
 import ./coder/material { from_terms }
 import ./coder/measurements { error_of, rearrange }
+import ./coder/selection { needs_every_term }
 
 pub proof fn light_and_viewer_can_be_swapped(
   material: Material,
@@ -94,6 +96,13 @@ pub proof fn every_error_is_after_rounding(
           )
       }
     }
+  }
+}
+
+// Leaving any one term out of the bytes raises their error.
+pub proof fn every_term_is_needed(rows: [Row], budget: Int, noise_floor: NoiseFloor) {
+  claim if encode(rows, budget, noise_floor) returns encoding {
+    needs_every_term(container.unwrap(encoding.bytes), rearrange(rows), noise_floor)
   }
 }
 

@@ -41,11 +41,10 @@ pub fn Fit.new(moments: Moments) -> Fit { Fit { members: [], residual: moments.t
 
 pub fn Fit.term_count(self) -> Size { @members.size }
 
-// Adds a term, refits all of them, and returns them rounded, end to end. Returns none if one of
-// them could then be left out without raising the error.
-pub fn Fit.grow(edit self, moments: Moments, edit rng: random.Rng) -> List<u8>? {
+// Adds a term, refits all of them, and returns them rounded, end to end.
+pub fn Fit.grow(edit self, moments: Moments, edit rng: random.Rng) -> List<u8> {
   claim @term_count() == (old self).term_count() + 1
-  claim if result is some(bytes) { bytes.size == @term_count() * term_size }
+  claim result.size == @term_count() * term_size
 
   var newest = Member { term: Term.filled(0.0), product: empty_grid() }
   costs = @costs(moments)
@@ -60,7 +59,6 @@ pub fn Fit.grow(edit self, moments: Moments, edit rng: random.Rng) -> List<u8>? 
   }
 
   for _ in 0..rounding_sweeps { @sweep(moments, :round) }
-  if not @members.all(member => member.gain(@residual) > 0.0) { return none }
   var terms = List<u8>()
   for member in @members { terms.extend(member.rounded) }
   terms
@@ -88,15 +86,6 @@ fn Fit.squared_error(self, moments: Moments) -> F64 {
   explained = @members.sum(member => dot(member.term, moments.target) + dot(member.term, @residual))
   moments.constant - explained
 }
-
-// For each term, the squared error of all the others.
-pub fn Fit.squared_errors_without_each(self, moments: Moments) -> List<F64> {
-  with_all = @squared_error(moments)
-  @members.map(member => with_all + member.gain(@residual))
-}
-
-// How much the squared error would rise without this member.
-fn Member.gain(self, residual: Grid) -> F64 { 2.0 * dot(@term, residual) + dot(@term, @product) }
 
 fn dot(term: Term, grid: Grid) -> F64 { math.dot(term.color, along_color(term, grid)) }
 

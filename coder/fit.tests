@@ -20,7 +20,7 @@ test "two terms fit a sum of two products, and the fit knows its error after rou
   sums = moments.of(points, 0.01)
   var fit = Fit(sums), rng = random.new(0), errors = List<F64>()
   for count in 1..=2 {
-    terms = fit.grow(sums, edit rng) else panic("a term didn't help")
+    terms = fit.grow(sums, edit rng)
     error = error_of(from_terms(terms), points, 0.01)
     expect terms.size == count * term_size
     expect (fit.squared_error(sums) / 6000.0).sqrt().is_near(error, 1e-6)
@@ -30,8 +30,9 @@ test "two terms fit a sum of two products, and the fit knows its error after rou
   expect errors[0] > 0.1 and errors[1] < 0.01
 }
 
-test "no term is proposed for a black table" {
-  sums = moments.of(two_products().map(point => Point { ..point, reflectance: [0.0; 3] }), 0.01)
+test "the term that's proposed for a black table is black" {
+  points = two_products().map(point => Point { ..point, reflectance: [0.0; 3] })
+  sums = moments.of(points, 0.01)
   var fit = Fit(sums), rng = random.new(0)
-  expect fit.grow(sums, edit rng) is none
+  expect error_of(from_terms(fit.grow(sums, edit rng)), points, 0.01) == 0.0
 }

@@ -22,6 +22,8 @@ pub fn select(points: [Point], max_terms: Int, noise_floor: NoiseFloor) -> Selec
     error_of(from_terms(result.terms), points, noise_floor),
   )
 
+  claim needs_every_term(result.terms, points, noise_floor)
+
   // Every budget goes through the same stages, until it's used up or there are no more.
   claim every n, error in result.errors {
     stage_at(n, points, noise_floor) is some(stage) and identical(error, stage.error)
@@ -34,6 +36,7 @@ pub fn select(points: [Point], max_terms: Int, noise_floor: NoiseFloor) -> Selec
   var errors: List<F64> = [stage.error]
   while errors.size <= max_terms {
     invariant stage.terms.size == stage.fit.term_count() * term_size
+    invariant needs_every_term(stage.terms, points, noise_floor)
     invariant stage_at(errors.size - 1, points, noise_floor) is some(at) and identical(at, stage)
 
     stage = stage.next(points, sums, noise_floor) else break
@@ -41,6 +44,18 @@ pub fn select(points: [Point], max_terms: Int, noise_floor: NoiseFloor) -> Selec
   }
 
   Selection { terms: stage.terms, errors }
+}
+
+// Leaving out any one term raises the error.
+pub spec fn needs_every_term(terms: [u8], points: [Point], noise_floor: NoiseFloor) -> Bool {
+  every index in 0..terms.size / term_size {
+    error_of(from_terms(without_term(terms, index)), points, noise_floor)
+      > error_of(from_terms(terms), points, noise_floor)
+  }
+}
+
+fn without_term(terms: [u8], index: Size) -> List<u8> {
+  concat([terms[..index * term_size], terms[(index + 1) * term_size..]])
 }
 
 // Where the search stands with some number of terms. It doesn't know the budget.
@@ -69,6 +84,7 @@ fn Stage.next(self, points: [Point], sums: Moments, noise_floor: NoiseFloor) -> 
       and next.terms.size == next.fit.term_count() * term_size
       and identical(next.error, error_of(from_terms(next.terms), points, noise_floor))
       and next.error < @error
+      and needs_every_term(next.terms, points, noise_floor)
   }
 
   // It gives up after exactly six tries.
@@ -82,35 +98,31 @@ fn Stage.next(self, points: [Point], sums: Moments, noise_floor: NoiseFloor) -> 
   var rng = @rng
   for _ in 0..max_misses {
     var fit = copy @fit
-    terms = fit.grow(sums, edit rng) else continue
+    terms = fit.grow(sums, edit rng)
     error = error_of(from_terms(terms), points, noise_floor)
     grown = Stage { fit, rng, terms, error }
-    if error < @error and grown.needs_every_term(points, sums, noise_floor) { return grown }
+    if grown.is_worth_keeping(@error, points, noise_floor) { return grown }
   }
 
   none
 }
 
-// Whether leaving out any one term would raise the error. The fit tests that too, but it can count
-// a gain that a lookup's rounding takes away. Looking up every point again for each term would be
-// slow, so that's only done for the terms that are in doubt.
-fn Stage.needs_every_term(self, points: [Point], sums: Moments, noise_floor: NoiseFloor) -> Bool {
-  require @terms.size == @fit.term_count() * term_size
+fn Stage.is_worth_keeping(
+  self,
+  error_before: F64,
+  points: [Point],
+  noise_floor: NoiseFloor,
+) -> Bool {
+  require @terms.size % term_size == 0
+  proved require identical(@error, error_of(from_terms(@terms), points, noise_floor))
 
-  for index, squares in @fit.squared_errors_without_each(sums) {
-    if least_error(squares, points.size, noise_floor) > @error { continue }
-    others = concat([@terms[..index * term_size], @terms[(index + 1) * term_size..]])
-    if error_of(from_terms(others), points, noise_floor) <= @error { return false }
+  claim result == (@error < error_before and needs_every_term(@terms, points, noise_floor))
+
+  if not (@error < error_before) { return false }
+  for index in 0..@terms.size / term_size {
+    error_without = error_of(from_terms(without_term(@terms, index)), points, noise_floor)
+    if not (error_without > @error) { return false }
   }
 
   true
-}
-
-// The least error that lookups could have, where the fit's sums give this squared error.
-fn least_error(squares: F64, point_count: Size, noise_floor: NoiseFloor) -> F64 {
-  // The sums round once for each point, by 1e-16 at most.
-  mean_square = max(squares / (3.0 * F64(point_count)) - 1e-8, 0.0)
-
-  // A lookup rounds about 20 times, by 6e-8 at most, and each term can lose 1e-35 to underflow.
-  mean_square.sqrt() - 1e-5 - 1e-32 / F64(noise_floor)
 }

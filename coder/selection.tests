@@ -9,13 +9,14 @@ fn straight_on(red: F32, green: F32, blue: F32) -> List<Point> {
 fn tries_for_second_term(points: [Point]) -> Int {
   sums = moments.of(points, 0.01)
   var first = Fit(sums), rng = random.new(0), tries = 0
-  one_term = first.grow(sums, edit rng) else panic("the first term didn't help")
+  one_term = first.grow(sums, edit rng)
   loop {
     tries += 1
     var second = copy first
-    two_terms = second.grow(sums, edit rng) else continue
+    two_terms = second.grow(sums, edit rng)
+    rivals = [one_term[..], two_terms[..term_size], two_terms[term_size..]]
     error = error_of(from_terms(two_terms), points, 0.01)
-    if error < error_of(from_terms(one_term), points, 0.01) { return tries }
+    if rivals.all(terms => error < error_of(from_terms(terms), points, 0.01)) { return tries }
   }
 }
 
@@ -37,26 +38,4 @@ test "the count of tries starts again after each term" {
   points = straight_on(8.0, 12.0, 2.0)
   expect tries_for_second_term(points) == 6
   expect select(points, 3, 0.01).terms.size == 3 * term_size
-}
-
-// If it did, a term that isn't needed could be kept without a lookup.
-test "the least error that the sums allow never exceeds that of real lookups" {
-  size = each(F32(1e-43), 1.0, 1e27)
-  floor = each(F32(1e-45), 1e-10, 0.01)
-  noise = each(0.0, 4.0)
-  var rng = random.new(1), points = moments.random_points(edit rng, each(1, 2, 12))
-  for edit point in points {
-    for edit value in point.reflectance { value = size * F32(1.0 + noise * F64(value)) }
-  }
-
-  sums = moments.of(points, floor)
-  var fit = Fit(sums)
-  for _ in 0..3 {
-    terms = fit.grow(sums, edit rng) else continue
-    for index, squares in fit.squared_errors_without_each(sums) {
-      var others = copy terms
-      others.remove_range(index * term_size, (index + 1) * term_size)
-      expect least_error(squares, points.size, floor) <= error_of(from_terms(others), points, floor)
-    }
-  }
 }
