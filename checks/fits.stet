@@ -18,6 +18,7 @@ fn main() {
   _ = parallel.filled_by(200, seed => check_known_term(seed, 40_000))
   _ = parallel.filled_by(60, check_rough_table)
   _ = parallel.filled_by(60, check_highlight)
+  check_large_budget()
 }
 
 const floors: List<NoiseFloor> = [0.01, 1e-4, 1e-8, 1e-20, 1e-45]
@@ -77,6 +78,19 @@ fn check_rough_table(seed: Int) {
   encoding = luster.encode(rows, 1024, floors[rng.below(2)])
   if encoding.term_count() < 8 {
     fail Wrong { what: "rough table {seed} stops short, with the errors {encoding.errors}" }
+  }
+}
+
+// Each of these terms has something left to gain.
+fn check_large_budget() {
+  rows = pearl.measure(30, 0.0).map(row => {
+    gray = 1.1 + (20.0 * row.light.z * row.view.z).sin()
+    Row { ..row, reflectance: row.reflectance.map(_ => [gray; 3]) }
+  })
+
+  encoding = luster.encode(rows, 3032)
+  if encoding.term_count() != 24 {
+    fail Wrong { what: "room for 24 terms got the errors {encoding.errors}" }
   }
 }
 
