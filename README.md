@@ -66,12 +66,12 @@ Of encoding:
 - Each added term lowers the error after rounding. `errors[0]` is the error with no terms, `errors[n]` is that of the decoded bytes that a budget for n terms gives, and each is below the one before.
 - Leaving out any one kept term raises the error. The encoder checks that by real lookups for every proposal.
 - A larger budget never gives a larger error.
-- The search for another term makes at most six tries, and gives up only after the sixth.
+- Room for a term is left unused only if the search for that term found none. The search makes at most six tries, and gives up only when all six fail to give a term that's worth keeping.
 - `encode` refuses exactly these: a budget under 134 bytes, a table with no measured row, and a measured row that's below the surface or has a value outside 0 to 1e28.
 
 `encode`, `decode` and both kinds of lookup always end, and no table, budget, bytes or directions make them panic, short of running out of memory.
 
-No proof says that the fit is good or that the budget is used: an encoding with no terms would meet them all.
+No proof says that the tries are any good: a fit that only proposed useless terms would meet them all.
 
 The proofs stop at the package's own functions for reading the curves and measuring the error. That those follow the format and the formula above is only tested. They also assume Stet's libraries, and that parallel work gives a plain loop's result.
 

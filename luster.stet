@@ -60,6 +60,11 @@ pub fn encode(rows: [Row], budget: Int, noise_floor: NoiseFloor = 0.01) -> Encod
     every n in 1..result.errors.size { result.errors[n] < result.errors[n - 1] }
   }
 
+  // Room for a term is left unused only if the search for that term found none.
+  claim if succeeds and budget - result.bytes.size >= 126 {
+    selection.search_ends_at(result.term_count(), measurements.rearrange(rows), noise_floor)
+  }
+
   claim never panics
   claim terminates
 

@@ -29,7 +29,8 @@ pub fn select(points: [Point], max_terms: Int, noise_floor: NoiseFloor) -> Selec
     stage_at(n, points, noise_floor) is some(stage) and identical(error, stage.error)
   }
 
-  claim result.errors.size > max_terms or stage_at(result.errors.size, points, noise_floor) is none
+  claim result.errors.size > max_terms
+    or search_ends_at(result.errors.size - 1, points, noise_floor)
 
   sums = moments.of(points, noise_floor)
   var stage = first_stage(points, sums, noise_floor)
@@ -69,6 +70,12 @@ spec fn stage_at(term_count: Int, points: [Point], noise_floor: NoiseFloor) -> S
   before.next(points, sums, noise_floor)
 }
 
+// A search with no budget gets this many terms, and then tries for another and finds none.
+pub spec fn search_ends_at(term_count: Int, points: [Point], noise_floor: NoiseFloor) -> Bool {
+  stage_at(term_count, points, noise_floor) is not none
+    and stage_at(term_count + 1, points, noise_floor) is none
+}
+
 fn first_stage(points: [Point], sums: Moments, noise_floor: NoiseFloor) -> Stage {
   error = error_of(from_terms([]), points, noise_floor)
   Stage { fit: Fit(sums), rng: random.new(0), terms: [], error }
@@ -87,9 +94,11 @@ fn Stage.next(self, points: [Point], sums: Moments, noise_floor: NoiseFloor) -> 
       and needs_every_term(next.terms, points, noise_floor)
   }
 
-  // It gives up after exactly six tries.
+  // It gives up after exactly six tries, and only if none of them was worth keeping.
   claim Fit.grow.calls.size <= 6
   claim if result is none { Fit.grow.calls.size == 6 }
+  claim if result is none { Stage.is_worth_keeping.calls.size == 6 }
+  claim if result is none { Stage.is_worth_keeping never returned true }
 
   // `stage_at` relies on these.
   claim never panics
