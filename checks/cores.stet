@@ -3,13 +3,14 @@
 import codec
 import cores
 import luster
+import /coder/cell { cells_of }
 import /coder/measurements { rearrange }
 import /coder/moments
 import /coder/term { Term }
 import /demo/pearl
 
 fn main() {
-  // This has more batches of points than the sums have parts.
+  // This has enough batches of points, and enough cells, for every core.
   rows = pearl.measure(50, 0.01)
   encoding = luster.encode(rows, 1024)
   Console.print("{cores.count()}")
@@ -17,7 +18,7 @@ fn main() {
   Console.print("{encoding.errors.map(error => error.bits())}")
 
   // A last bit in the sums changes the bytes of very few tables, so those are compared too.
-  sums = moments.of(rearrange(rows), 0.01)
+  sums = moments.of(cells_of(rearrange(rows)), 0.01)
   Console.print("{sums.constant.bits()}")
   Console.print("{sums.given_shape(Term.filled(1.0)).diagonal.map(sum => sum.bits())}")
 }

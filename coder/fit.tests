@@ -1,3 +1,4 @@
+import ./cell { cells_of }
 import ./material { from_terms }
 import ./measurements { Point, error_of }
 import ./angles { Position }
@@ -17,7 +18,7 @@ fn two_products() -> List<Point> {
 
 test "two terms fit a sum of two products, and the fit knows its error after rounding" {
   points = two_products()
-  sums = moments.of(points, 0.01)
+  sums = moments.of(cells_of(points), 0.01)
   var fit = Fit(sums), rng = random.new(0), errors = List<F64>()
   for count in 1..=2 {
     terms = fit.grow(sums, edit rng)
@@ -32,7 +33,7 @@ test "two terms fit a sum of two products, and the fit knows its error after rou
 
 test "the term that's proposed for a black table is black" {
   points = two_products().map(point => Point { ..point, reflectance: [0.0; 3] })
-  sums = moments.of(points, 0.01)
+  sums = moments.of(cells_of(points), 0.01)
   var fit = Fit(sums), rng = random.new(0)
   expect error_of(from_terms(fit.grow(sums, edit rng)), points, 0.01) == 0.0
 }

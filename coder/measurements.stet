@@ -46,8 +46,8 @@ pub fn point_of(row: Row) -> Point? {
 }
 
 // What the squared difference from a measurement is multiplied by.
-pub inline fn weight_of(measured: F32, noise_floor: NoiseFloor) -> F64 {
-  size = F64(measured) + F64(noise_floor)
+pub inline fn weight_of(measured: F64, noise_floor: NoiseFloor) -> F64 {
+  size = measured + F64(noise_floor)
   1.0 / (size * size)
 }
 

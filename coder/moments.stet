@@ -7,8 +7,8 @@
 
 import math
 import parallel
-import ./angles { Unit, locate }
-import ./measurements { NoiseFloor, Point, weight_of }
+import ./cell { Cell, Sums }
+import ./measurements { NoiseFloor }
 import ./term { ColorCurve, Term, gloss_knots, spread_knots, color_knots, balance_knots }
 
 // Knots i and j of a curve that are the same or adjacent are its pair number i + j.
@@ -36,82 +36,47 @@ pub type Moments {
   peaks: Term = Term.filled(0.0),
 } where bands.size == gloss_pairs * balance_pairs
 
-const batch_size = 16_384
-const max_parts = 8
+pub fn of(cells: [Cell], noise_floor: NoiseFloor) -> Moments {
+  var moments = Moments {
+    bands: List.filled(gloss_pairs * balance_pairs, Band<color_knots>.zero()),
+    target: empty_grid(),
+  }
 
-pub fn of(points: [Point], noise_floor: NoiseFloor) -> Moments {
-  parallel.fold(
-    points.size.ceil_div(batch_size),
-    max_parts,
-    Moments {
-      bands: List.filled(gloss_pairs * balance_pairs, Band<color_knots>.zero()),
-      target: empty_grid(),
-    },
-    (edit sum, batch) => {
-      for point in points.chunk_up_to(batch, batch_size) { sum.add(point, noise_floor) }
-    },
-    (edit sum, take part) => sum.merge(part),
-  )
+  for i, sums in parallel.map(cells, cell => cell.sums(noise_floor)) {
+    moments.add(cells[i], sums, noise_floor)
+  }
+
+  moments
 }
 
-fn Moments.add(edit self, point: Point, noise_floor: NoiseFloor) {
-  gloss = corners_of(point.position.gloss, gloss_knots)
-  spread = corners_of(point.position.spread, spread_knots)
-  balance = corners_of(point.position.balance, balance_knots)
-  for channel, measured in point.reflectance {
-    weight = weight_of(measured, noise_floor)
-    @constant += weight * F64(measured) * F64(measured)
-    at = channel * spread_knots + spread.first
-    size = F64(measured) + F64(noise_floor)
-    raise(edit @peaks.gloss[gloss.first], size)
+fn Moments.add(edit self, cell: Cell, sums: Sums, noise_floor: NoiseFloor) {
+  for channel in 0..3 {
+    @constant += sums.constant[channel]
+    at = channel * spread_knots + cell.spread
+    size = F64(cell.brightest[channel]) + F64(noise_floor)
+    raise(edit @peaks.gloss[cell.gloss], size)
     raise(edit @peaks.color[at], size)
-    raise(edit @peaks.balance[balance.first], size)
-    for i, gloss_share in gloss.pairs {
-      for k, balance_share in balance.pairs {
-        share = weight * gloss_share * balance_share
-        edit band = @bands[(2 * gloss.first + i) * balance_pairs + 2 * balance.first + k]
-        band.diagonal[at] += share * spread.pairs[0]
-        band.beside[at] += share * spread.pairs[1]
-        band.diagonal[at + 1] += share * spread.pairs[2]
+    raise(edit @peaks.balance[cell.balance], size)
+    for i in 0..3 {
+      for k in 0..3 {
+        edit band = @bands[(2 * cell.gloss + i) * balance_pairs + 2 * cell.balance + k]
+        band.diagonal[at] += sums.weights[i][k][0][channel]
+        band.beside[at] += sums.weights[i][k][1][channel]
+        band.diagonal[at + 1] += sums.weights[i][k][2][channel]
       }
     }
 
-    for i, gloss_share in gloss.knots {
-      for k, balance_share in balance.knots {
-        share = weight * F64(measured) * gloss_share * balance_share
-        edit target = @target[(gloss.first + i) * balance_knots + balance.first + k]
-        target[at] += share * spread.knots[0]
-        target[at + 1] += share * spread.knots[1]
+    for i in 0..2 {
+      for k in 0..2 {
+        edit target = @target[(cell.gloss + i) * balance_knots + cell.balance + k]
+        target[at] += sums.targets[i][k][0][channel]
+        target[at + 1] += sums.targets[i][k][1][channel]
       }
     }
   }
-}
-
-// How much a coordinate weighs on the two knots around it, and on their three pairs.
-data Corners { first: Size, knots: [F64; 2], pairs: [F64; 3] }
-
-inline fn corners_of(coordinate: Unit, knots: u8) -> Corners {
-  require knots >= 2
-
-  spot = locate(coordinate, knots)
-  (near, far) = (1.0 - F64(spot.fraction), F64(spot.fraction))
-  Corners { first: spot.knot, knots: [near, far], pairs: [near * near, near * far, far * far] }
 }
 
 inline fn raise(edit peak: F64, size: F64) { peak = max(peak, size) }
-
-simd fn Moments.merge(edit self, other: Moments) {
-  for i, band in other.bands {
-    add_scaled(edit @bands[i].diagonal, band.diagonal, 1.0)
-    add_scaled(edit @bands[i].beside, band.beside, 1.0)
-  }
-
-  for i, target in other.target { add_scaled(edit @target[i], target, 1.0) }
-  for i, peak in other.peaks.gloss { raise(edit @peaks.gloss[i], peak) }
-  for j, peak in other.peaks.color { raise(edit @peaks.color[j], peak) }
-  for k, peak in other.peaks.balance { raise(edit @peaks.balance[k], peak) }
-  @constant += other.constant
-}
 
 pub fn Moments.brightest(self) -> F64 { @peaks.gloss.max() else panic("a curve has knots") }
 

@@ -1,5 +1,7 @@
 import random
-import ./angles { Position }
+import ./angles { Position, Unit }
+import ./cell { cells_of }
+import ./measurements { Point }
 
 // Some are exactly at an end of their curve.
 fn random_unit(edit rng: random.Rng) -> Unit { F32(rng.below(101)) / 100.0 }
@@ -49,7 +51,7 @@ pub fn plain_excess(term: Term, points: [Point]) -> F64 {
 }
 
 fn excess_by_moments(term: Term, points: [Point]) -> F64 {
-  moments = of(points, 0.25)
+  moments = of(cells_of(points), 0.25)
   var product: Grid = empty_grid(), excess = 0.0
   moments.multiply(term, edit product)
   for at, row in product {
@@ -66,14 +68,15 @@ test "the moments give the same error as the points" (seed: u32, count: u8) {
   expect excess_by_moments(term, points).is_near(plain_excess(term, points), 1e-3)
 }
 
-test "no point is lost between batches" {
+test "no point is lost when many share a cell" {
   var rng = random.new(1)
-  (term, points) = (random_term(edit rng), random_points(edit rng, 2 * batch_size + 1))
+  (term, points) = (random_term(edit rng), random_points(edit rng, 32_769))
   expect excess_by_moments(term, points).is_near(plain_excess(term, points), 1e-2)
 }
 
-test "the order of the batches doesn't change the weights for brightness" {
+test "the order of the points doesn't change the weights for brightness" {
   var rng = random.new(1)
-  points = random_points(edit rng, batch_size + 1)
-  expect of(points, 0.25).brightness_weights() == of(points.reversed(), 0.25).brightness_weights()
+  points = random_points(edit rng, 16_385)
+  expect of(cells_of(points), 0.25).brightness_weights()
+    == of(cells_of(points.reversed()), 0.25).brightness_weights()
 }

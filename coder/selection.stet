@@ -2,6 +2,7 @@
 // looks up at every measured point just as a renderer would.
 
 import random
+import ./cell { cells_of }
 import ./fit { Fit }
 import ./material { from_terms }
 import ./measurements { NoiseFloor, Point, error_of }
@@ -32,7 +33,7 @@ pub fn select(points: [Point], max_terms: Int, noise_floor: NoiseFloor) -> Selec
   claim result.errors.size > max_terms
     or search_ends_at(result.errors.size - 1, points, noise_floor)
 
-  sums = moments.of(points, noise_floor)
+  sums = moments.of(cells_of(points), noise_floor)
   var stage = first_stage(points, sums, noise_floor)
   var errors: List<F64> = [stage.error]
   while errors.size <= max_terms {
@@ -64,7 +65,7 @@ data Stage { fit: Fit, rng: random.Rng, terms: List<u8>, error: F64 }
 
 // The stage with this many terms, if a search with no budget gets that far.
 spec fn stage_at(term_count: Int, points: [Point], noise_floor: NoiseFloor) -> Stage? {
-  sums = moments.of(points, noise_floor)
+  sums = moments.of(cells_of(points), noise_floor)
   if term_count <= 0 { return first_stage(points, sums, noise_floor) }
   before = try stage_at(term_count - 1, points, noise_floor)
   before.next(points, sums, noise_floor)

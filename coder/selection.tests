@@ -7,7 +7,7 @@ fn straight_on(red: F32, green: F32, blue: F32) -> List<Point> {
 
 // Counts the tries that a second term takes, with no limit on them.
 fn tries_for_second_term(points: [Point]) -> Int {
-  sums = moments.of(points, 0.01)
+  sums = moments.of(cells_of(points), 0.01)
   var first = Fit(sums), rng = random.new(0), tries = 0
   one_term = first.grow(sums, edit rng)
   loop {
