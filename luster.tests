@@ -85,6 +85,31 @@ test "a plain table leaves most of a huge budget unused" {
   expect encoding.errors[1] < 0.001 and encoding.term_count() < 8
 }
 
+const repeat_light = Direction.from_degrees(20.0, 0.0)
+const repeat_view = Direction.from_degrees(40.0, 100.0)
+
+fn repeats_of(grays: [F32]) -> List<Row> {
+  grays.map(gray => Row { light: repeat_light, view: repeat_view, reflectance: [gray; 3] })
+}
+
+fn expect_repeats_decode_as(encoding: Encoding, gray: F64) {
+  for value in decode(encoding.bytes).reflectance(repeat_light, repeat_view) {
+    expect F64(value).is_near(gray, 0.01 * gray)
+  }
+}
+
+test "too dark and too bright by the same factor count alike" {
+  encoding = encode(repeats_of([1.0, 3.0]), 134)
+  expect_repeats_decode_as(encoding, 1.734)
+  expect encoding.errors[0].is_near(5.190, 0.002) and encoding.errors[1].is_near(0.546, 0.002)
+}
+
+test "one dark reading doesn't outvote ninety-nine good ones" {
+  encoding = encode(repeats_of(List.filled(99, F32(1)) + [F32(0)]), 134)
+  expect_repeats_decode_as(encoding, 0.954)
+  expect encoding.errors[0].is_near(4.592, 0.002) and encoding.errors[1].is_near(0.459, 0.002)
+}
+
 test "a black table needs no terms" {
   rows = scattered_rows(1, 50).map(row => Row { ..row, reflectance: [0.0; 3] })
   encoding = encode(rows, 4096)

@@ -42,3 +42,30 @@ test "a pearl whose holder casts a shadow near the horizon gets all its terms" {
   encoding = luster.encode(rows, budget)
   expect encoding.term_count() == 8 and encoding.error() < 0.22
 }
+
+fn measured_pearl() -> List<Row> {
+  pearl.measure(18, 0.0).filter(row => row.reflectance is not none)
+}
+
+test "one dark row in a hundred doesn't darken the pearl" {
+  set_time_limit(120s)
+  (share, least_brightness, most_error) = each((F32(0), 0.93, 0.32), (F32(0.1), 0.95, 0.20))
+  var rows = measured_pearl()
+  expect rows.size == 11_604
+  for i in 99..rows.size by 100 {
+    rows[i].reflectance = rows[i].reflectance.map(c => [share * c[0], share * c[1], share * c[2]])
+  }
+
+  encoding = luster.encode(rows, 1024)
+  material = luster.decode(encoding.bytes)
+  var brightness = 0.0
+  for row in rows {
+    clean = pearl.reflectance(row.light, row.view)
+    for channel, value in material.reflectance(row.light, row.view) {
+      brightness += F64(value / clean[channel]) / F64(3 * rows.size)
+    }
+  }
+
+  expect least_brightness <= brightness <= 1.03
+  expect encoding.error() <= most_error
+}
