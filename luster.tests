@@ -110,6 +110,17 @@ test "one dark reading doesn't outvote ninety-nine good ones" {
   expect encoding.errors[0].is_near(4.592, 0.002) and encoding.errors[1].is_near(0.459, 0.002)
 }
 
+type Steps = List<u8> where 1 <= it.size <= 20
+
+test "readings at the same angles decode as their geometric mean" (steps: Steps) {
+  // From 0 to about 30.
+  grays = steps.map(step => 0.01 * ((F32(step) / 22.0).exp2() - 1.0))
+  mean = (grays.sum(gray => (F64(gray) + 0.01).ln()) / F64(grays.size)).exp()
+  for value in decode(encode(repeats_of(grays), 134).bytes).reflectance(repeat_light, repeat_view) {
+    expect (F64(value) + 0.01).is_near(mean, 0.01 * mean)
+  }
+}
+
 test "a black table needs no terms" {
   rows = scattered_rows(1, 50).map(row => Row { ..row, reflectance: [0.0; 3] })
   encoding = encode(rows, 4096)

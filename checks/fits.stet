@@ -1,7 +1,7 @@
 // Checks how well drawn tables are fitted. The claims can't, since they all allow an encoding with
 // no terms. test/fits.sh runs this.
 
-import luster { Direction, NoiseFloor, Row }
+import luster { Direction, NoiseFloor, Rgb, Row }
 import parallel
 import random
 import /coder/container
@@ -18,6 +18,7 @@ fn main() {
   _ = parallel.filled_by(200, seed => check_known_term(seed, 40_000))
   _ = parallel.filled_by(60, check_rough_table)
   _ = parallel.filled_by(60, check_highlight)
+  _ = parallel.filled_by(32, check_stray_readings)
   check_large_budget()
 }
 
@@ -72,13 +73,55 @@ fn check_rough_table(seed: Int) {
       else => 1.1 + (ripples * row.light.z * row.view.z + 9.0 * row.view.y).sin()
     }
 
-    Row { ..row, reflectance: row.reflectance.map(c => [share * c[0], share * c[1], share * c[2]]) }
+    scaled(row, share)
   })
 
   encoding = luster.encode(rows, 1024, floors[rng.below(2)])
   if encoding.term_count() < 8 {
     fail Wrong { what: "rough table {seed} stops short, with the errors {encoding.errors}" }
   }
+}
+
+// Whichever rows are off, and in whichever direction, the fit leans neither dark nor bright. It's
+// also about as close to the table as the pearl itself is, or closer.
+fn check_stray_readings(seed: Int) {
+  var rng = random.new(seed)
+  factor = [F32(0), 0.01, 0.3, 10.0][seed % 4]
+  (share, floor) = (0.05 * rng.float(), floors[rng.below(2)])
+  rows = pearl.measure(12 + rng.below(13), 0.01).map(row => {
+    if rng.float() < share { scaled(row, factor) } else { row }
+  })
+
+  material = luster.decode(luster.encode(rows, 1024, floor).bytes)
+  misses = misses_of(rows, floor, (light, view) => material.reflectance(light, view))
+  (lean, error) = (misses.sum() / F64(misses.size), root_mean_square(misses))
+  true_error = root_mean_square(misses_of(rows, floor, pearl.reflectance))
+  if not (lean.abs() <= 0.02 and error <= true_error + 0.01) {
+    fail Wrong {
+      what: "stray table {seed} leans by {lean}, with an error of {error}, not {true_error}",
+    }
+  }
+}
+
+fn scaled(row: Row, share: F32) -> Row {
+  Row { ..row, reflectance: row.reflectance.map(c => [share * c[0], share * c[1], share * c[2]]) }
+}
+
+// The logarithm of how far each measured value is missed. It's negative where that's too dark.
+fn misses_of(rows: [Row], floor: F64, look_up: fn(Direction, Direction) -> Rgb) -> List<F64> {
+  var misses = List<F64>()
+  for row in rows {
+    measured = row.reflectance else continue
+    for channel, value in look_up(row.light, row.view) {
+      misses.push(((F64(value) + floor) / (F64(measured[channel]) + floor)).ln())
+    }
+  }
+
+  misses
+}
+
+fn root_mean_square(misses: [F64]) -> F64 {
+  (misses.sum(miss => miss * miss) / F64(misses.size)).sqrt()
 }
 
 // Each of these terms has something left to gain.
