@@ -69,3 +69,23 @@ test "one dark row in a hundred doesn't darken the pearl" {
   expect least_brightness <= brightness <= 1.03
   expect encoding.error() <= most_error
 }
+
+test "a table of two terms keeps its colors, near 1 and in raw counts" {
+  set_time_limit(120s)
+  size = each(1.0, 60_000.0)
+  rows = measured_pearl().map(row => {
+    (light, view) = (row.light, row.view)
+    (x, y, z) = (F64(light.x + view.x), F64(light.y + view.y), F64(light.z + view.z))
+    length = (x * x + y * y + z * z).sqrt()
+    (h, d) = ((z / length).acos(), (length / 2.0).acos())
+    red = size * max(0.0, 1.0 - 3.0 * (h / 2.0).tan().sqrt())
+    green = size * max(0.0, 1.0 - 2.3 * (d / 2.0).tan())
+    Row { light, view, reflectance: [F32(red), F32(green), F32(red + green)] }
+  })
+
+  encoding = luster.encode(rows, 1024)
+  (light, view) = (Direction.from_degrees(55.0, 0.0), Direction.from_degrees(55.0, 5.0))
+  green = size * 57_534.0 / 60_000.0
+  expect F64(luster.decode(encoding.bytes).reflectance(light, view)[1]).is_near(green, 0.1 * green)
+  expect encoding.error() <= 0.05
+}
