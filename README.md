@@ -31,11 +31,27 @@ fn main() {
 ```
 
 - Reflectance is per steradian, in linear red, green and blue, without the cosine of the light's angle. The surface is taken to have no grain.
-- Pass a reading that failed as `none`, and never as 0. A zero counts as a measurement, and darkens the angles around it.
+- Pass a reading that you know failed as `none`. A zero counts as a measurement, but a few don't outvote the rest: with one row in 100 zeroed, the demo's pearl keeps 97% of its brightness.
 - `Direction.of(x, y, z)` makes a direction from a vector.
 - `material.reflectances(lights, views, edit out)` looks up a batch, about twice as fast.
-- `encoding.error()` is the root mean square of `(decoded - measured) / (measured + noise_floor)`. The floor is `encode`'s third argument, 0.01 unless you give it. Scale it if your values are in other units. Check the error, since `encode` doesn't refuse a poor fit.
+- `encoding.error()` is the root mean square of `ln((decoded + noise_floor) / (measured + noise_floor))`, over each color of each measured row. So too dark and too bright by the same factor count alike: 0.02 is about 2%, and 0.69 is a factor of 2. It can exceed 1. Check it, since `encode` doesn't refuse a poor fit.
+- The floor is `encode`'s third argument, 0.01 unless you give it. It's best near the noise of your readings, in their units.
 - An encoding takes 8 bytes, and 126 for each term. The format is described in coder/container.stet, term.stet and log_scale.stet.
+
+## Limits
+
+**A floor far below the values can spoil a fit.** Keep it above a millionth of the brightest value. The reported error shows each of these:
+
+- Some tables with zeros are fitted poorly, though a few terms describe them. Of 100 drawn tables of four terms, none was with values up to 10,000 times the floor, one was at 6 million times (raw 16-bit counts, at the default floor), and up to four were from a billion times on. Their errors were from 0.09 to 3.2. Tables of two terms were all fitted up to 1e20 times.
+- One rounded curve spans a factor of about 4 billion. If the values above the floor span more, the dimmest can be lost, even a whole color.
+- The lower the floor, the more each zero counts. With one row in 100 zeroed and a floor of 1e-6, the pearl keeps 90% of its brightness. A shadow's hard edge costs more too.
+
+**The error covers only the measured rows.** Any other lookup is a guess, which isn't capped. These are the worst that we saw on the demo's pearl, with rows 7.5 to 15 degrees apart and 1 to 16 terms, and they aren't bounds:
+
+| Where | Too bright | Too dark |
+|-|-|-|
+| Between the rows | 10 times the truth | Black |
+| Past the last row, toward the horizon | 64 times the truth, or twice the brightest measurement | Black |
 
 ## Try it
 
@@ -46,9 +62,9 @@ The demo encodes a made-up pearl, and draws it above its decoded twin in pearls.
 
 | Bytes | Terms | Error | Encoding | One lookup | In a batch |
 |-:|-:|-:|-:|-:|-:|
-| 512 | 4 | 1.89% | 0.2 s | 31 ns | 14 ns |
-| 1,016 | 8 | 0.46% | 0.3 s | 31 ns | 14 ns |
-| 2,024 | 16 | 0.30% | 0.8 s | 36 ns | 17 ns |
+| 512 | 4 | 0.0194 | 1.0 s | 57 ns | 23 ns |
+| 1,016 | 8 | 0.0053 | 2.1 s | 57 ns | 23 ns |
+| 2,024 | 16 | 0.0030 | 5.0 s | 58 ns | 24 ns |
 
 ## What's proved
 
@@ -81,9 +97,9 @@ A caller's mistake in one of these is a panic: a batch's three lists have the sa
 
 ## What's only tested
 
-- Lookups match a plain reading of the format. The reported error matches its formula, and is from 0 to 1, so never NaN.
+- Lookups match a plain reading of the format. The reported error matches its formula, and is finite and never negative.
 - The bytes and errors are the same on 1, 2, 3, 4 and 16 cores, for one table of 250,000 rows.
-- How well the curves fit, and that the tries find enough terms to use the budget. That includes 500 tables that were made from one term with zeros in it, 60 with shadows or ripples, and 60 coarse ones that mustn't have a glint beside the highlight. All the tables in the tests are made up, and none is from a real instrument.
+- How well the curves fit, and that the tries find enough terms to use the budget. That includes 500 tables that were made from one term with zeros in it, 48 from two terms in units up to 65,535, 32 with stray readings, 60 with shadows or ripples, one with room for 24 terms, and 60 coarse ones that mustn't have a glint beside the highlight. All the tables in the tests are made up, and none is from a real instrument.
 - Bytes that are cut short or have a flipped bit are refused.
 
 `stet prove` checks the proofs. `stet test --scripts` runs the tests, including the programs in checks/.

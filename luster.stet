@@ -39,13 +39,13 @@ pub data Encoding {
   bytes: List<u8>,
 
   // The error after rounding with no terms, with one, and so on. Each is the root mean square of
-  // (decoded - measured) / (measured + noise_floor), over each color of each measured row.
+  // ln((decoded + noise_floor) / (measured + noise_floor)), over each color of each measured row.
   errors: List<F64> where not it.is_empty(),
 }
 
 pub fn Encoding.term_count(self) -> Size { @errors.size - 1 }
 
-// The error of `bytes`. 0.02 means that a value is typically off by 2%.
+// The error of `bytes`. 0.02 means that a value is typically off by 2%, and 0.69 by a factor of 2.
 pub fn Encoding.error(self) -> F64 { @errors[@term_count()] }
 
 // Encodes a table in at most `budget` bytes. Its rows needn't be on a grid, or in any order. It

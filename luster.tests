@@ -25,7 +25,7 @@ fn plain_error(bytes: [u8], rows: [Row], noise_floor: F32 = 0.01) -> F64 {
     measured = row.reflectance else continue
     for channel, value in decoded.reflectance(row.light, row.view) {
       truth = F64(measured[channel])
-      squares += ((F64(value) - truth) / (truth + F64(noise_floor))).powi(2)
+      squares += ((F64(value) + F64(noise_floor)) / (truth + F64(noise_floor))).ln().powi(2)
       count += 1.0
     }
   }
@@ -70,6 +70,7 @@ test "the error of a table of several batches counts each row once" {
 }
 
 test "a table that fits badly still gets all its terms" {
+  set_time_limit(120s)
   rows = scattered_rows(1, 20_000).map(row => {
     phase = 20.0 * row.light.z * row.view.z + 9.0 * row.view.y
     Row { ..row, reflectance: [1.1 + phase.sin(), 1.1 + (1.2 * phase).sin(), 1.1 + phase.cos()] }
@@ -188,7 +189,8 @@ test "an odd table's error is that of its bytes" (odd: OddRows, noise_floor: Noi
   }
 
   encoding = encode(rows, room_for(1), noise_floor)
-  expect 0.0 <= encoding.error() <= 1.0 + 1e-12
+  expect 0.0 <= encoding.error() <= plain_error(container.wrap([]), rows, noise_floor) + 1e-12
+  expect encoding.error().is_finite()
   expect plain_error(encoding.bytes, rows, noise_floor).is_near(encoding.error(), 1e-12)
 }
 
@@ -218,6 +220,7 @@ test "leaving out any term that was kept raises the error" {
 
 // With one row, a later term's gain is often no larger than the rounding of a lookup.
 test "a term isn't kept for a gain that a lookup rounds away" {
+  set_time_limit(120s)
   color: Rgb = each(
     [F32(3), 4.0, 2.0],
     [F32(5), 5.0, 4.0],

@@ -14,7 +14,7 @@ fn main() {
     encoding = luster.encode(rows, budget)
     took = Clock.monotonic() - start
     Console.print(
-      "{encoding.bytes.size} bytes: error {(100.0 * encoding.error()).to_fixed(2)}%, encoded in {took.ms()} ms"
+      "{encoding.bytes.size} bytes: error {encoding.error().to_fixed(4)}, encoded in {took.ms()} ms"
     )
     time_lookups(encoding.bytes)
   }

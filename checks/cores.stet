@@ -18,7 +18,7 @@ fn main() {
   Console.print("{encoding.errors.map(error => error.bits())}")
 
   // A last bit in the sums changes the bytes of very few tables, so those are compared too.
-  sums = moments.of(cells_of(rearrange(rows)), 0.01)
+  sums = moments.of(cells_of(rearrange(rows)), none, 0.01)
   Console.print("{sums.constant.bits()}")
   Console.print("{sums.given_shape(Term.filled(1.0)).diagonal.map(sum => sum.bits())}")
 }

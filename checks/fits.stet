@@ -36,7 +36,7 @@ fn check_known_term(seed: Int, row_count: Size) {
   })
 
   errors = luster.encode(rows, luster.min_budget, floors[seed % floors.size]).errors
-  if errors[errors.size - 1] > 0.01 * errors[0] {
+  if errors[errors.size - 1] > 0.01 * min(errors[0], 1.0) {
     fail Wrong { what: "known term {seed}, in {row_count} rows, has the errors {errors}" }
   }
 }

@@ -40,7 +40,9 @@ fn check_table(seed: Int) -> Size {
   encoding = luster.encode(rows, 8 + 126 * max_terms, floor)
   terms = encoding.bytes[4..encoding.bytes.size - 4]
   error = plain_error(terms, rows, floor)
-  is_in_range = encoding.errors.all(each => 0.0 <= each <= 1.0 + 1e-12)
+  black = plain_error([], rows, floor)
+  is_in_range =
+    encoding.errors.all(each => each.is_finite() and 0.0 <= each <= black * (1.0 + 1e-12))
   if not is_in_range or not encoding.error().is_near(error, 1e-12 * error) {
     fail Wrong { what: "table {seed} reports {encoding.errors}, and its bytes have {error}" }
   }
@@ -95,7 +97,11 @@ fn plain_error(terms: [u8], rows: [Row], floor: NoiseFloor) -> F64 {
     measured = row.reflectance else panic("every row here is measured")
     for channel, value in material.reflectance(row.light, row.view) {
       truth = F64(measured[channel])
-      squares += ((F64(value) - truth) / (truth + F64(floor))).powi(2)
+      ratio = (F64(value) + F64(floor)) / (truth + F64(floor))
+
+      // A ratio that's close to 1 has lost the digits that matter.
+      excess = (F64(value) - truth) / (truth + F64(floor))
+      squares += (if ratio < 0.5 { ratio.ln() } else { excess.log1p() }).powi(2)
     }
   }
 

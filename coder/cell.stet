@@ -3,8 +3,8 @@
 
 import ./angles { Unit, locate }
 import ./material { Rgb }
-import ./measurements { NoiseFloor, Point, weight_of }
-import ./term { gloss_knots, spread_knots, balance_knots }
+import ./measurements { NoiseFloor, Point, parabola_at }
+import ./term { Grid, gloss_knots, spread_knots, balance_knots }
 
 // A cell lies between these knots of the three curves and the next ones.
 pub type Cell {
@@ -43,6 +43,8 @@ pub fn cells_of(points: [Point]) -> List<Cell> {
   cells.values()
 }
 
+pub fn Cell.point_count(self) -> Size { @samples.size }
+
 // Red, green and blue, and a spare that fills a vector.
 const lanes = 4
 type Colors = [F64; lanes]
@@ -52,19 +54,34 @@ pub data Sums {
   weights: [[[Colors; 3]; 3]; 3] = [[[[0.0; lanes]; 3]; 3]; 3],  // For each pair of knots.
   targets: [[[Colors; 2]; 2]; 2] = [[[[0.0; lanes]; 2]; 2]; 2],  // For each knot.
   constant: Colors = [0.0; lanes],
+  signal: Colors = [0.0; lanes],
 }
 
-pub simd fn Cell.sums(self, noise_floor: NoiseFloor) -> Sums {
-  var sums = Sums {}
-  for sample in @samples {
-    measured = colors_of(sample.reflectance)
+// Sums each sample's parabola at its fitted value, or at its measured one if there's no fit yet.
+pub simd fn Cell.sums(self, fitted: Grid?, noise_floor: NoiseFloor) -> Sums {
+  // This is three loops and not one, so that the processor can work on several samples at once.
+  values = if fitted is some(grid) {
+    @values_in(grid)
+  } else {
+    @samples.map(sample => colors_of(sample.reflectance))
+  }
+
+  var sums = Sums {}, parabolas = List.filled(@samples.size, ([0.0; lanes], [0.0; lanes]))
+  for i, sample in @samples {
+    (value, measured) = (values[i], colors_of(sample.reflectance))
     var weight = [0.0; lanes], target = [0.0; lanes]
     for c in 0..lanes {
-      weight[c] = weight_of(measured[c], noise_floor)
-      target[c] = weight[c] * measured[c]
-      sums.constant[c] += target[c] * measured[c]
+      parabola = parabola_at(value[c], measured[c], noise_floor)
+      (weight[c], target[c]) = (parabola.weight, parabola.target)
+      sums.constant[c] += parabola.constant
+      sums.signal[c] += (measured[c] / (measured[c] + F64(noise_floor))).powi(2)
     }
 
+    parabolas[i] = (weight, target)
+  }
+
+  for i, sample in @samples {
+    (weight, target) = parabolas[i]
     share_out(
       edit sums.weights,
       weight,
@@ -82,6 +99,35 @@ pub simd fn Cell.sums(self, noise_floor: NoiseFloor) -> Sums {
   }
 
   sums
+}
+
+// The grid's value at each sample.
+inline fn Cell.values_in(self, grid: Grid) -> List<Colors> {
+  var corners = [[[[0.0; lanes]; 2]; 2]; 2]
+  for i in 0..2 {
+    for k in 0..2 {
+      curve = grid[(@gloss + i) * balance_knots + @balance + k]
+      for j in 0..2 {
+        for c in 0..3 { corners[i][k][j][c] = curve[c * spread_knots + @spread + j] }
+      }
+    }
+  }
+
+  @samples.map(sample => {
+    (gloss, balance, spread) =
+      (knot_shares(sample.gloss), knot_shares(sample.balance), knot_shares(sample.spread))
+    var value = [0.0; lanes]
+    for i in 0..2 {
+      for k in 0..2 {
+        share = gloss[i] * balance[k]
+        for c in 0..lanes {
+          value[c] += share * (spread[0] * corners[i][k][0][c] + spread[1] * corners[i][k][1][c])
+        }
+      }
+    }
+
+    value
+  })
 }
 
 inline fn colors_of(rgb: Rgb) -> Colors { [F64(rgb[0]), F64(rgb[1]), F64(rgb[2]), 0.0] }

@@ -1,14 +1,17 @@
 // Fits terms by alternating least squares: each curve in turn becomes the best that it can be,
-// given all the others. This module only proposes terms, and the encoder decides which to keep.
+// given all the others. The error is in logarithms, so the least squares are weighed again as the
+// fit moves. This module only proposes terms, and the encoder decides which to keep.
 
 import math
 import random
+import ./cell { Cell }
 import ./log_scale
-import ./moments { Grid, Moments, add_scaled, empty_grid, pair_product }
+import ./measurements { NoiseFloor }
+import ./moments { Moments, add_scaled, pair_product }
 import ./solver { Quadratic }
 import ./term {
-  Term, gloss_knots, spread_knots, color_knots, balance_knots, color_start, balance_start,
-  term_size,
+  Grid, Term, empty_grid, gloss_knots, spread_knots, color_knots, balance_knots, color_start,
+  balance_start, term_size,
 }
 
 // Two light costs, as shares of the squared error, keep a term tame where the measurements leave it
@@ -16,12 +19,21 @@ import ./term {
 // Without it, peaks in two curves that no measurement sees together can multiply into a glint
 // that's hundreds of times too bright.
 const jump_cost = 0.001
-const brightness_cost = 0.1
+const brightness_cost = 0.2
 
 data Costs { jump: F64, brightness: F64 }
 
 // A sweep refits every term once. With many terms, each new one disturbs the others less.
 fn sweeps_for(term_count: Size) -> Int { (320 / term_count).clamp(4, 30) }
+
+// Weighing the points again takes longer than a sweep, and far longer in a large table.
+fn sweeps_per_weighing(cells: [Cell]) -> Int {
+  point_count = cells.sum(cell => F64(cell.point_count()))
+  (2.0 + point_count / 100_000.0).to_int_clamped(2, 15)
+}
+
+// If the sums had the squared error wrong by this share, they're only trusted for one more sweep.
+const max_drift = 0.1
 
 const seed_refits = 4
 const rounding_sweeps = 2
@@ -37,31 +49,72 @@ pub type Fit {
 // What to do with a curve's best knots. Rounding them at once lets each later curve make up for it.
 type Step = overshoot | round
 
-pub fn Fit.new(moments: Moments) -> Fit { Fit { members: [], residual: moments.target } }
+pub fn Fit.new() -> Fit { Fit { members: [], residual: empty_grid() } }
 
 pub fn Fit.term_count(self) -> Size { @members.size }
 
 // Adds a term, refits all of them, and returns them rounded, end to end.
-pub fn Fit.grow(edit self, moments: Moments, edit rng: random.Rng) -> List<u8> {
+pub fn Fit.grow(
+  edit self,
+  cells: [Cell],
+  noise_floor: NoiseFloor,
+  edit rng: random.Rng,
+) -> List<u8> {
   claim @term_count() == (old self).term_count() + 1
   claim result.size == @term_count() * term_size
 
+  var sums = @weigh(cells, noise_floor)
   var newest = Member { term: Term.filled(0.0), product: empty_grid() }
-  costs = @costs(moments)
-  newest.start(moments, edit @residual, costs, edit rng)
+  costs = @costs(sums)
+  newest.start(sums, edit @residual, costs, edit rng)
   @members.push(newest)
-  for _ in 0..sweeps_for(@members.size) {
+  var sweeps_on_trust = 1
+  for sweeps_left in reverse 0..sweeps_for(@members.size) {
     for edit member in @members {
-      if member.term.peak() == 0.0 { member.start(moments, edit @residual, costs, edit rng) }
+      if member.term.peak() == 0.0 { member.start(sums, edit @residual, costs, edit rng) }
     }
 
-    @sweep(moments, :overshoot)
+    @sweep(sums, :overshoot)
+    sweeps_on_trust -= 1
+    if sweeps_on_trust > 0 and sweeps_left > 0 { continue }
+    expected = @squared_error(sums)
+    sums = @weigh(cells, noise_floor)
+    actual = @squared_error(sums)
+    has_drifted = (actual - expected).abs() > max_drift * actual
+    sweeps_on_trust = if has_drifted { 1 } else { sweeps_per_weighing(cells) }
   }
 
-  for _ in 0..rounding_sweeps { @sweep(moments, :round) }
+  for _ in 0..rounding_sweeps { @sweep(sums, :round) }
   var terms = List<u8>()
   for member in @members { terms.extend(member.rounded) }
   terms
+}
+
+// Returns the sums for the members as they are now. Their products and the residual then go with
+// those sums.
+fn Fit.weigh(edit self, cells: [Cell], noise_floor: NoiseFloor) -> Moments {
+  sums = moments.of(cells, @values(), noise_floor)
+  @residual = sums.target
+  for edit member in @members {
+    sums.multiply(member.term, edit member.product)
+    for at, row in member.product { add_scaled(edit @residual[at], row, -1.0) }
+  }
+
+  sums
+}
+
+// The sum of the members at each knot, if there are any.
+simd fn Fit.values(self) -> Grid? {
+  if @members.is_empty() { return none }
+  var values: Grid = empty_grid()
+  for member in @members {
+    for at, edit row in values {
+      shape = member.term.gloss[at / balance_knots] * member.term.balance[at % balance_knots]
+      add_scaled(edit row, member.term.color, shape)
+    }
+  }
+
+  values
 }
 
 fn Fit.sweep(edit self, moments: Moments, step: Step) {
@@ -72,12 +125,13 @@ fn Fit.sweep(edit self, moments: Moments, step: Step) {
 // The costs follow the squared error, so that they fade as the fit improves. They stay above 0, to
 // decide the free knots even in an exact fit. Past a few terms their total stops growing, or it
 // would outweigh what another term can gain. So would the jumps in a table that fits badly, where
-// most of the error is out of any one term's reach.
+// most of the error is out of any one term's reach. Logarithms can make the error far larger than
+// the signal, so neither cost follows it beyond that.
 fn Fit.costs(self, moments: Moments) -> Costs {
-  error = max(@squared_error(moments), 1e-6 * moments.constant)
+  error = max(min(@squared_error(moments), moments.signal), 1e-6 * moments.signal)
   share = 3.0 / F64(max(@members.size, 3))
   Costs {
-    jump: jump_cost * share * min(error, 0.03 * moments.constant),
+    jump: jump_cost * share * min(error, 0.03 * moments.signal),
     brightness: brightness_cost * share * error,
   }
 }

@@ -18,12 +18,13 @@ fn two_products() -> List<Point> {
 
 test "two terms fit a sum of two products, and the fit knows its error after rounding" {
   points = two_products()
-  sums = moments.of(cells_of(points), 0.01)
-  var fit = Fit(sums), rng = random.new(0), errors = List<F64>()
+  cells = cells_of(points)
+  var fit = Fit(), rng = random.new(0), errors = List<F64>()
   for count in 1..=2 {
-    terms = fit.grow(sums, edit rng)
+    terms = fit.grow(cells, 0.01, edit rng)
     error = error_of(from_terms(terms), points, 0.01)
     expect terms.size == count * term_size
+    sums = fit.weigh(cells, 0.01)
     expect (fit.squared_error(sums) / 6000.0).sqrt().is_near(error, 1e-6)
     errors.push(error)
   }
@@ -33,7 +34,7 @@ test "two terms fit a sum of two products, and the fit knows its error after rou
 
 test "the term that's proposed for a black table is black" {
   points = two_products().map(point => Point { ..point, reflectance: [0.0; 3] })
-  sums = moments.of(cells_of(points), 0.01)
-  var fit = Fit(sums), rng = random.new(0)
-  expect error_of(from_terms(fit.grow(sums, edit rng)), points, 0.01) == 0.0
+  cells = cells_of(points)
+  var fit = Fit(), rng = random.new(0)
+  expect error_of(from_terms(fit.grow(cells, 0.01, edit rng)), points, 0.01) == 0.0
 }

@@ -1,5 +1,6 @@
 // The measured table, rearranged around the mirror direction, and how far a material is from it.
 
+import math
 import parallel
 import ./angles { Direction, Position, position_of }
 import ./material { Material, Rgb, each_value }
@@ -22,7 +23,7 @@ BadRow is Shown {
   }
 }
 
-// Errors are relative to a measurement plus this, so that noise in the dark can't dominate them.
+// This is added to both values before they're compared, so that noise in the dark can't dominate.
 pub type NoiseFloor = F32 where 0.0 < it <= F32.max_value()
 
 pub data Point { position: Position, reflectance: Rgb }
@@ -45,35 +46,52 @@ pub fn point_of(row: Row) -> Point? {
   Point { reflectance: try row.reflectance, position: position_of(row.light, row.view) }
 }
 
-// What the squared difference from a measurement is multiplied by.
-pub inline fn weight_of(measured: F64, noise_floor: NoiseFloor) -> F64 {
-  size = measured + F64(noise_floor)
-  1.0 / (size * size)
+// The size of ln((decoded + noise_floor) / (measured + noise_floor)). Written this way, it keeps
+// its digits when the values are far below the floor, and when either is far below the other.
+pub inline fn miss_of(decoded: F64, measured: F64, noise_floor: NoiseFloor) -> F64 {
+  darker = if decoded < measured { decoded } else { measured }
+  ((decoded - measured).abs() / (darker + F64(noise_floor))).log1p()
+}
+
+// Stands in for a squared miss, as this function of the decoded value x:
+// weight * x * x - 2 * target * x + constant.
+pub data Parabola { weight: F64, target: F64, constant: F64 }
+
+// Returns a parabola that has the squared miss's height and slope at the fitted value.
+pub inline fn parabola_at(fitted: F64, measured: F64, noise_floor: NoiseFloor) -> Parabola {
+  size = fitted + F64(noise_floor)
+  miss = miss_of(fitted, measured, noise_floor)
+  rise = if fitted > measured { -miss } else { miss }
+
+  // The logarithm's tangent leads toward the measurement. From above, it would lead past it, and
+  // often below 0, so then the parabola is narrowed to have its lowest point at the measurement.
+  narrowing = if rise < -1e-6 { miss * size / (fitted - measured) } else { 1.0 }
+  scale = 1.0 / size
+  (weight, pull) = (narrowing * scale * scale, rise * scale)
+  target = weight * fitted + pull
+  Parabola { weight, target, constant: miss * miss + (target + pull) * fitted }
 }
 
 const batch_size = 16_384
 
-// Returns the root mean square of the relative errors, as a renderer's lookups would have them.
+// Returns the root mean square of the misses, as a renderer's lookups would have them.
 pub fn error_of(material: Material, points: [Point], noise_floor: NoiseFloor) -> F64 {
   batches = points.chunks(batch_size).list()
   squares = parallel.map(batches, batch => squared_error(material, batch, noise_floor)).sum()
   (squares / (3.0 * F64(points.size))).sqrt()
 }
 
+// The logarithms are taken in a loop of their own, which runs in vector lanes.
 simd fn squared_error(material: Material, points: [Point], noise_floor: NoiseFloor) -> F64 {
-  var squares = [0.0; 3]
+  var pairs = List.filled(3 * points.size, (F32(0), F32(0)))
   each_value(
     material,
     points.size,
     i => points[i].position,
     (i, decoded) => {
-      for channel in 0..3 {
-        measured = points[i].reflectance[channel]
-        miss = F64(decoded[channel]) - F64(measured)
-        squares[channel] += weight_of(measured, noise_floor) * miss * miss
-      }
+      for c in 0..3 { pairs[3 * i + c] = (decoded[c], points[i].reflectance[c]) }
     },
   )
 
-  squares.sum()
+  math.sum_of(pairs, ((decoded, measured)) => miss_of(decoded, measured, noise_floor).powi(2))
 }

@@ -1,7 +1,8 @@
-// Boils any number of points down to a fixed set of sums, which lose nothing that the fit needs.
+// Boils any number of points down to a fixed set of sums, which stand in for the error near a fit.
 //
-// Any sum of terms is a linear interpolation of its values x on the grid of all knots. So its
-// squared error is exactly  x·Ax - 2 b·x + a constant,  where A and b depend only on the points.
+// Any sum of terms is a linear interpolation of its values x on the grid of all knots. So with a
+// parabola in place of each squared miss, the squared error is  x·Ax - 2 b·x + a constant.  That
+// has the real height and slope at the fit that it was summed for, and strays as x moves away.
 // A point only touches the corners of its cell, so A only links a knot to its neighbors. A place
 // with no points adds nothing to either.
 
@@ -9,7 +10,9 @@ import math
 import parallel
 import ./cell { Cell, Sums }
 import ./measurements { NoiseFloor }
-import ./term { ColorCurve, Term, gloss_knots, spread_knots, color_knots, balance_knots }
+import ./term {
+  ColorCurve, Grid, Term, empty_grid, gloss_knots, spread_knots, color_knots, balance_knots,
+}
 
 // Knots i and j of a curve that are the same or adjacent are its pair number i + j.
 pub const gloss_pairs = 2 * gloss_knots - 1
@@ -20,29 +23,27 @@ pub data Band<n> { diagonal: [F64; n], beside: [F64; n] }
 
 pub fn Band.zero() -> Band<n> { Band { diagonal: [0.0; n], beside: [0.0; n] } }
 
-// A value for each knot of the grid: a color curve for each gloss knot and balance knot.
-pub type Grid = List<ColorCurve> where it.size == gloss_knots * balance_knots
-
-pub fn empty_grid() -> Grid { List.filled(gloss_knots * balance_knots, [0.0; color_knots]) }
-
 pub type Moments {
   // A, as a band along the color curve for each gloss pair and balance pair.
   bands: List<Band<color_knots>>,
   pub readonly target: Grid,  // b
   pub readonly constant: F64 = 0.0,
 
+  // About how many of the measured values stand above the noise floor.
+  pub readonly signal: F64 = 0.0,
+
   // The brightest measurement between each knot of each curve and the next, plus the noise floor.
   // It's 0 where there's none.
   peaks: Term = Term.filled(0.0),
 } where bands.size == gloss_pairs * balance_pairs
 
-pub fn of(cells: [Cell], noise_floor: NoiseFloor) -> Moments {
+pub fn of(cells: [Cell], fitted: Grid?, noise_floor: NoiseFloor) -> Moments {
   var moments = Moments {
     bands: List.filled(gloss_pairs * balance_pairs, Band<color_knots>.zero()),
     target: empty_grid(),
   }
 
-  for i, sums in parallel.map(cells, cell => cell.sums(noise_floor)) {
+  for i, sums in parallel.map(cells, cell => cell.sums(fitted, noise_floor)) {
     moments.add(cells[i], sums, noise_floor)
   }
 
@@ -52,6 +53,7 @@ pub fn of(cells: [Cell], noise_floor: NoiseFloor) -> Moments {
 fn Moments.add(edit self, cell: Cell, sums: Sums, noise_floor: NoiseFloor) {
   for channel in 0..3 {
     @constant += sums.constant[channel]
+    @signal += sums.signal[channel]
     at = channel * spread_knots + cell.spread
     size = F64(cell.brightest[channel]) + F64(noise_floor)
     raise(edit @peaks.gloss[cell.gloss], size)

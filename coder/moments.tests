@@ -34,14 +34,18 @@ fn plain_curve(knots: [F64], coordinate: F64) -> F64 {
   value
 }
 
-// How much a term's squared error exceeds that of black, point by point, with a floor of 1/4.
+fn plain_value(term: Term, at: Position, channel: Size) -> F64 {
+  shape = plain_curve(term.gloss, at.gloss) * plain_curve(term.balance, at.balance)
+  shape * plain_curve(term.color.chunk(channel, spread_knots), at.spread)
+}
+
+// How much a term's squared error exceeds that of black, point by point, with a floor of 1/4 and
+// the parabolas that there are before any fit.
 pub fn plain_excess(term: Term, points: [Point]) -> F64 {
   var excess = 0.0
   for point in points {
-    at = point.position
-    shape = plain_curve(term.gloss, at.gloss) * plain_curve(term.balance, at.balance)
     for channel in 0..3 {
-      value = shape * plain_curve(term.color.chunk(channel, spread_knots), at.spread)
+      value = plain_value(term, point.position, channel)
       measured = F64(point.reflectance[channel])
       excess += ((value - measured).powi(2) - measured.powi(2)) / (measured + 0.25).powi(2)
     }
@@ -51,7 +55,7 @@ pub fn plain_excess(term: Term, points: [Point]) -> F64 {
 }
 
 fn excess_by_moments(term: Term, points: [Point]) -> F64 {
-  moments = of(cells_of(points), 0.25)
+  moments = of(cells_of(points), none, 0.25)
   var product: Grid = empty_grid(), excess = 0.0
   moments.multiply(term, edit product)
   for at, row in product {
@@ -62,10 +66,36 @@ fn excess_by_moments(term: Term, points: [Point]) -> F64 {
   excess
 }
 
-test "the moments give the same error as the points" (seed: u32, count: u8) {
+test "the moments give the same error as the points' parabolas" (seed: u32, count: u8) {
   var rng = random.new(seed)
   (term, points) = (random_term(edit rng), random_points(edit rng, count))
   expect excess_by_moments(term, points).is_near(plain_excess(term, points), 1e-3)
+}
+
+test "the moments give the real error of the fit that they were summed for" (seed: u32, count: u8) {
+  var rng = random.new(seed), values: Grid = empty_grid(), product: Grid = empty_grid()
+  (term, points) = (random_term(edit rng), random_points(edit rng, count))
+  for at, edit row in values {
+    add_scaled(
+      edit row,
+      term.color,
+      term.gloss[at / balance_knots] * term.balance[at % balance_knots],
+    )
+  }
+
+  moments = of(cells_of(points), values, 0.25)
+  moments.multiply(term, edit product)
+  var squares = moments.constant
+  for at, row in values {
+    squares += math.dot(row, product[at]) - 2.0 * math.dot(row, moments.target[at])
+  }
+
+  real = points.sum(point => [0, 1, 2].sum(channel => {
+    measured = F64(point.reflectance[channel])
+    ((plain_value(term, point.position, channel) + 0.25) / (measured + 0.25)).ln().powi(2)
+  }))
+
+  expect squares.is_near(real, 1e-3)
 }
 
 test "no point is lost when many share a cell" {
@@ -77,6 +107,6 @@ test "no point is lost when many share a cell" {
 test "the order of the points doesn't change the weights for brightness" {
   var rng = random.new(1)
   points = random_points(edit rng, 16_385)
-  expect of(cells_of(points), 0.25).brightness_weights()
-    == of(cells_of(points.reversed()), 0.25).brightness_weights()
+  expect of(cells_of(points), none, 0.25).brightness_weights()
+    == of(cells_of(points.reversed()), none, 0.25).brightness_weights()
 }

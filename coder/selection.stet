@@ -2,11 +2,10 @@
 // looks up at every measured point just as a renderer would.
 
 import random
-import ./cell { cells_of }
+import ./cell { Cell, cells_of }
 import ./fit { Fit }
 import ./material { from_terms }
 import ./measurements { NoiseFloor, Point, error_of }
-import ./moments { Moments }
 import ./term { term_size }
 
 // `errors[n]` is the error that there was with n terms.
@@ -33,15 +32,15 @@ pub fn select(points: [Point], max_terms: Int, noise_floor: NoiseFloor) -> Selec
   claim result.errors.size > max_terms
     or search_ends_at(result.errors.size - 1, points, noise_floor)
 
-  sums = moments.of(cells_of(points), noise_floor)
-  var stage = first_stage(points, sums, noise_floor)
+  cells = cells_of(points)
+  var stage = first_stage(points, noise_floor)
   var errors: List<F64> = [stage.error]
   while errors.size <= max_terms {
     invariant stage.terms.size == stage.fit.term_count() * term_size
     invariant needs_every_term(stage.terms, points, noise_floor)
     invariant stage_at(errors.size - 1, points, noise_floor) is some(at) and identical(at, stage)
 
-    stage = stage.next(points, sums, noise_floor) else break
+    stage = stage.next(points, cells, noise_floor) else break
     errors.push(stage.error)
   }
 
@@ -65,10 +64,9 @@ data Stage { fit: Fit, rng: random.Rng, terms: List<u8>, error: F64 }
 
 // The stage with this many terms, if a search with no budget gets that far.
 spec fn stage_at(term_count: Int, points: [Point], noise_floor: NoiseFloor) -> Stage? {
-  sums = moments.of(cells_of(points), noise_floor)
-  if term_count <= 0 { return first_stage(points, sums, noise_floor) }
+  if term_count <= 0 { return first_stage(points, noise_floor) }
   before = try stage_at(term_count - 1, points, noise_floor)
-  before.next(points, sums, noise_floor)
+  before.next(points, cells_of(points), noise_floor)
 }
 
 // A search with no budget gets this many terms, and then tries for another and finds none.
@@ -77,16 +75,16 @@ pub spec fn search_ends_at(term_count: Int, points: [Point], noise_floor: NoiseF
     and stage_at(term_count + 1, points, noise_floor) is none
 }
 
-fn first_stage(points: [Point], sums: Moments, noise_floor: NoiseFloor) -> Stage {
+fn first_stage(points: [Point], noise_floor: NoiseFloor) -> Stage {
   error = error_of(from_terms([]), points, noise_floor)
-  Stage { fit: Fit(sums), rng: random.new(0), terms: [], error }
+  Stage { fit: Fit(), rng: random.new(0), terms: [], error }
 }
 
 // A proposal can fail by bad luck in its seed, so it takes this many in a row to stop.
 const max_misses = 6
 
 // Returns a stage with one more term, or none if no try finds one that's worth keeping.
-fn Stage.next(self, points: [Point], sums: Moments, noise_floor: NoiseFloor) -> Stage? {
+fn Stage.next(self, points: [Point], cells: [Cell], noise_floor: NoiseFloor) -> Stage? {
   claim if result is some(next) {
     next.fit.term_count() == @fit.term_count() + 1
       and next.terms.size == next.fit.term_count() * term_size
@@ -108,7 +106,7 @@ fn Stage.next(self, points: [Point], sums: Moments, noise_floor: NoiseFloor) -> 
   var rng = @rng
   for _ in 0..max_misses {
     var fit = copy @fit
-    terms = fit.grow(sums, edit rng)
+    terms = fit.grow(cells, noise_floor, edit rng)
     error = error_of(from_terms(terms), points, noise_floor)
     grown = Stage { fit, rng, terms, error }
     if grown.is_worth_keeping(@error, points, noise_floor) { return grown }

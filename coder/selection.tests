@@ -7,13 +7,13 @@ fn straight_on(red: F32, green: F32, blue: F32) -> List<Point> {
 
 // Counts the tries that a second term takes, with no limit on them.
 fn tries_for_second_term(points: [Point]) -> Int {
-  sums = moments.of(cells_of(points), 0.01)
-  var first = Fit(sums), rng = random.new(0), tries = 0
-  one_term = first.grow(sums, edit rng)
+  cells = cells_of(points)
+  var first = Fit(), rng = random.new(0), tries = 0
+  one_term = first.grow(cells, 0.01, edit rng)
   loop {
     tries += 1
     var second = copy first
-    two_terms = second.grow(sums, edit rng)
+    two_terms = second.grow(cells, 0.01, edit rng)
     rivals = [one_term[..], two_terms[..term_size], two_terms[term_size..]]
     error = error_of(from_terms(two_terms), points, 0.01)
     if rivals.all(terms => error < error_of(from_terms(terms), points, 0.01)) { return tries }

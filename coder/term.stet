@@ -20,6 +20,11 @@ pub const term_size = balance_start + log_scale.header_size + balance_knots
 
 pub type ColorCurve = [F64; color_knots]
 
+// A value for each knot of the grid: a color curve for each gloss knot and balance knot.
+pub type Grid = List<ColorCurve> where it.size == gloss_knots * balance_knots
+
+pub fn empty_grid() -> Grid { List.filled(gloss_knots * balance_knots, [0.0; color_knots]) }
+
 // A term as it's being fitted.
 pub data Term { gloss: [F64; gloss_knots], color: ColorCurve, balance: [F64; balance_knots] }
 

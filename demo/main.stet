@@ -15,9 +15,7 @@ fn main() {
   encoding = luster.encode(rows, budget)
   Console.print("{rows.size.with_commas()} rows became {encoding.bytes.size} bytes")
   Console.print("terms  error")
-  for count, error in encoding.errors {
-    Console.print("{count}" + "{(100.0 * error).to_fixed(2)}%".pad_start(11))
-  }
+  for count, error in encoding.errors { Console.print("{count}" + error.to_fixed(4).pad_start(11)) }
 
   io.save("pearls.ppm", picture(luster.decode(encoding.bytes)))
   Console.print("wrote pearls.ppm")

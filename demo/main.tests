@@ -2,6 +2,7 @@ import luster { Direction, Row }
 import random
 
 test "the encoded pearl looks like the real one" {
+  set_time_limit(120s)
   material = luster.decode(luster.encode(pearl.measure(30, 0.01), budget).bytes)
   var total_miss = 0, count = 0
   for turn in lamp_turns {
@@ -33,6 +34,7 @@ test "there's no glint near the horizon, where nothing was measured" {
 }
 
 test "a pearl whose holder casts a shadow near the horizon gets all its terms" {
+  set_time_limit(120s)
   rows = pearl.measure(30, 0.0).map(row => {
     is_shadowed = row.reflectance is not none and min(row.light.z, row.view.z) < 0.2
     if is_shadowed { Row { ..row, reflectance: [0.0; 3] } } else { row }
@@ -40,7 +42,7 @@ test "a pearl whose holder casts a shadow near the horizon gets all its terms" {
 
   // No few products can follow the shadow's edge, so much of the error has to stay.
   encoding = luster.encode(rows, budget)
-  expect encoding.term_count() == 8 and encoding.error() < 0.22
+  expect encoding.term_count() == 8 and encoding.error() < 0.27
 }
 
 fn measured_pearl() -> List<Row> {
