@@ -1,5 +1,5 @@
-// Checks how well drawn tables are fitted. The claims can't, since they all allow an encoding with
-// no terms. test/fits.sh runs this.
+// Checks how well drawn tables are fitted, which no claim says. test/known_terms.sh runs the half
+// whose tables a few terms describe exactly, and test/fits.sh runs the other.
 
 import luster { Direction, NoiseFloor, Rgb, Row }
 import parallel
@@ -14,9 +14,13 @@ Wrong is Shown {
 }
 
 fn main() {
-  _ = parallel.filled_by(300, seed => check_known_term(seed, 3000))
-  _ = parallel.filled_by(200, seed => check_known_term(seed, 40_000))
-  _ = parallel.filled_by(48, check_units)
+  if Env.args().any(arg => arg == "--known-terms") {
+    _ = parallel.filled_by(300, seed => check_known_term(seed, 3000))
+    _ = parallel.filled_by(200, seed => check_known_term(seed, 40_000))
+    _ = parallel.filled_by(48, check_units)
+    return
+  }
+
   _ = parallel.filled_by(60, check_rough_table)
   _ = parallel.filled_by(60, check_highlight)
   _ = parallel.filled_by(32, check_stray_readings)

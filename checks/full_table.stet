@@ -1,4 +1,5 @@
 // Encodes a table with a row for every degree, which is too slow for an ordinary test.
+// test/full_table.sh runs this.
 
 import luster
 import /demo/pearl
