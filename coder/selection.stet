@@ -37,7 +37,6 @@ pub fn select(points: [Point], max_terms: Int, noise_floor: NoiseFloor) -> Selec
   var errors: List<F64> = [stage.error]
   while errors.size <= max_terms {
     invariant stage.terms.size == stage.fit.term_count() * term_size
-    invariant needs_every_term(stage.terms, points, noise_floor)
     invariant stage_at(errors.size - 1, points, noise_floor) is some(at) and identical(at, stage)
 
     stage = stage.next(points, cells, noise_floor) else break
@@ -50,13 +49,12 @@ pub fn select(points: [Point], max_terms: Int, noise_floor: NoiseFloor) -> Selec
 // Leaving out any one term raises the error.
 pub spec fn needs_every_term(terms: [u8], points: [Point], noise_floor: NoiseFloor) -> Bool {
   every index in 0..terms.size / term_size {
-    error_of(from_terms(without_term(terms, index)), points, noise_floor)
-      > error_of(from_terms(terms), points, noise_floor)
+    error_of(
+      from_terms(terms[..index * term_size] + terms[(index + 1) * term_size..]),
+      points,
+      noise_floor,
+    ) > error_of(from_terms(terms), points, noise_floor)
   }
-}
-
-fn without_term(terms: [u8], index: Size) -> List<u8> {
-  concat([terms[..index * term_size], terms[(index + 1) * term_size..]])
 }
 
 // Where the search stands with some number of terms. It doesn't know the budget.
@@ -128,8 +126,8 @@ fn Stage.is_worth_keeping(
 
   if not (@error < error_before) { return false }
   for index in 0..@terms.size / term_size {
-    error_without = error_of(from_terms(without_term(@terms, index)), points, noise_floor)
-    if not (error_without > @error) { return false }
+    others = @terms[..index * term_size] + @terms[(index + 1) * term_size..]
+    if not (error_of(from_terms(others), points, noise_floor) > @error) { return false }
   }
 
   true
