@@ -1,7 +1,7 @@
 # Notes
 
 ## Open questions
-- **Does "sample directly" include choosing ray directions?** We read it as looking up a pair of angles, as the spec's second paragraph does. There's no importance sampling.
+None.
 
 ## Rules that must always hold
 1. Swapping the light and the viewer gives exactly the same decoded value.
@@ -12,6 +12,9 @@
 6. Damaged bytes never crash the renderer.
 7. The reported error is that of the encoded bytes. It's finite, and never negative.
 8. Room for a term is left unused only when the encoder has tried for another and found none.
+9. No light is lost or invented, in any color, however faint: every direction that shines can be drawn, and is drawn as often as its density says.
+10. A drawn ray's density has the same bits as the one that's asked for, and its weight is the usual lookup, times the cosine of the light's zenith, over that density.
+11. No bytes that decode, and no directions or numbers, make preparing, drawing or asking crash, hang, or give a negative, infinite or NaN density or weight.
 
 ## Other rules
 - A lookup is black if the light or the viewer is below the surface. The horizon itself counts as above.
@@ -23,3 +26,7 @@
 - The encoder stops short of the budget once six tries in a row fail to give a term that's worth keeping.
 - A table that's black everywhere has no terms, and takes 8 bytes.
 - The fit gives up a little accuracy to keep each curve smooth, and each term from being far brighter than what was measured.
+- A light on the horizon has a positive density, since it counts as above. It would weigh nothing, so a draw that lands exactly there gives no ray.
+- A material whose terms are all black still gives rays, which weigh nothing. Only one with no terms never does.
+- For eight terms, preparing for rays takes at most 20 ms and keeps at most 64 KB. A draw or a density takes at most as long as ten single lookups. A program that only decodes and looks up pays nothing for rays.
+- The noise of the rays is at most 0.6 for the demo's pearl with the viewer up to 80 degrees from the normal, and for a flat material up to 88. For the sharpest highlight that the format holds, it's at most 2 at 45 degrees.
