@@ -3,6 +3,8 @@
 //     encoding = luster.encode(rows, 1024)
 //     material = luster.decode(encoding.bytes)
 //     [red, green, blue] = material.reflectance(light, view)
+//     sampler = luster.Sampler(material)
+//     ray = sampler.draw(view, numbers)
 
 pub module
 
@@ -10,6 +12,7 @@ import ./coder/angles
 import ./coder/container
 import ./coder/material
 import ./coder/measurements
+import ./coder/sampler
 import ./coder/selection
 import ./coder/term { term_size }
 
@@ -18,6 +21,8 @@ pub type Rgb = material.Rgb
 pub type Row = measurements.Row
 pub type NoiseFloor = measurements.NoiseFloor
 pub type Material = material.Material
+pub type Sampler = sampler.Sampler
+pub type Ray = sampler.Ray
 pub type BadRow = measurements.BadRow
 pub type Damaged = container.Damaged
 

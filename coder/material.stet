@@ -51,6 +51,8 @@ pub fn from_terms(terms: [u8]) -> Material {
   Material { blocks }
 }
 
+pub fn Material.has_terms(self) -> Bool { not @blocks.is_empty() }
+
 // Returns the reflectance for a light and a viewer, without the cosine of the light's angle. It's
 // black if either is below the surface.
 pub simd fn Material.reflectance(self, light: Direction, view: Direction) -> Rgb {

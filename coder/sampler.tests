@@ -1,0 +1,91 @@
+import random
+import /checks/made_terms { flat, needle }
+import ./material { from_terms }
+import ./term { balance_start, color_start, term_size }
+
+fn at(zenith: F64) -> Direction { Direction.from_degrees(zenith, 217.0) }
+
+fn expect_sound(sampler: Sampler, view: Direction, ray: Ray) {
+  light = ray.light
+  expect light.z > 0.0
+  expect (light.x * light.x + light.y * light.y + light.z * light.z).is_near(1.0, 1e-6)
+  expect 0.0 < ray.density < F64.infinity()
+  expect ray.density.bits() == sampler.density(light, view).bits()
+  for channel, value in sampler.material.reflectance(light, view) {
+    expected = F64(value) * F64(light.z) / ray.density
+    expect 0.0 <= ray.weight[channel] < F64.infinity()
+    expect ray.weight[channel].is_near(expected, 1e-12 * expected)
+  }
+}
+
+// Every knot is at the top of its curve.
+fn uniform_term(top: u8) -> List<u8> {
+  var term = List.filled(term_size, u8(0))
+  for start in [0, color_start, balance_start] { term[start] = top }
+  term
+}
+
+test "numbers at the ends of their range give a sound ray, or none" {
+  all_black = List.filled(term_size, u8(255))
+  sampler =
+    Sampler(from_terms(each(flat(), needle(), uniform_term(255), uniform_term(0), all_black)))
+  for zenith in [0.0, 45.0, 90.0] {
+    var count = 0
+    for i in 0..27 {
+      numbers = [F64(i / 9) / 2.0, F64(i / 3 % 3) / 2.0, F64(i % 3) / 2.0]
+      ray = sampler.draw(at(zenith), numbers) else continue
+      expect_sound(sampler, at(zenith), ray)
+      count += 1
+    }
+
+    expect count > 0
+  }
+}
+
+test "any terms give sound rays, and a density for every light in the sky" {
+  var rng = random.new(each(0..6))
+  sampler = Sampler(from_terms(List.filled_by(9 * term_size, _ => u8(rng.below(256)))))
+
+  // These parts make directions that are the same, opposite, on the horizon, or a hair from those.
+  parts = [F32(0), -0.0, 1e-45, -1e-45, 1e-20, 1e-7, 0.6, -0.6, 1.0, -1.0]
+  for _ in 0..2000 {
+    light =
+      Direction.of(parts[rng.below(10)], parts[rng.below(10)], parts[rng.below(10)]) else continue
+    view =
+      Direction.of(parts[rng.below(10)], parts[rng.below(10)], parts[rng.below(10)]) else continue
+    density = sampler.density(light, view)
+    expect if light.z < 0.0 or view.z < 0.0 { density == 0.0 } else { 0.0 < density < 1e30 }
+    ray = sampler.draw(view, [rng.float(), rng.float(), rng.float()]) else continue
+    expect view.z >= 0.0
+    expect_sound(sampler, view, ray)
+  }
+}
+
+test "there's no ray for a viewer below the surface, or a number that's out of range" {
+  sampler = Sampler(from_terms(flat()))
+  expect sampler.draw(at(45.0), [0.5; 3]) is not none
+  expect sampler.draw(at(91.0), [0.5; 3]) is none
+  expect sampler.density(at(91.0), at(45.0)) == 0.0 and sampler.density(at(45.0), at(91.0)) == 0.0
+  for bad in [-0.1, 1.1, -5e-324, 1.0.nextafter(2.0), F64.infinity(), -F64.infinity(), F64.nan()] {
+    for numbers in [[bad, 0.5, 0.5], [0.5, bad, 0.5], [0.5, 0.5, bad]] {
+      expect sampler.draw(at(45.0), numbers) is none
+    }
+  }
+}
+
+test "a material with no terms gives no ray, and has no density" {
+  sampler = Sampler(from_terms([]))
+  expect sampler.draw(at(45.0), [each(0.0, 0.5, 1.0); 3]) is none
+  expect sampler.density(at(30.0), at(45.0)) == 0.0
+}
+
+test "a light has a density where it meets the viewer, and beside the horizon" {
+  sampler = Sampler(from_terms(flat()))
+  expect 0.0 < sampler.density(at(each(0.0, 89.9)), at(0.0)) < F64.infinity()
+}
+
+test "a band's viewers lie between the two that were surveyed for it" {
+  band = each(0..band_count)
+  (low, high) = (viewer_at(band).z.acos().to_degrees(), viewer_at(band + 1).z.acos().to_degrees())
+  expect band_of(at(low + 0.01)) == band and band_of(at(high - 0.01)) == band
+}
