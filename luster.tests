@@ -129,6 +129,13 @@ test "a black table needs no terms" {
   expect plain_error(encoding.bytes, rows) == 0.0
 }
 
+test "the bytes of a black table give no ray, and no density" {
+  rows = scattered_rows(1, 50).map(row => Row { ..row, reflectance: [0.0; 3] })
+  black = Sampler(decode(encode(rows, 4096).bytes))
+  expect black.draw(rows[0].view, [0.5; 3]) is none
+  expect black.density(rows[0].light, rows[0].view) == 0.0
+}
+
 test "a color that's zero everywhere doesn't black out the others" {
   (red, floor) = each((F32(1), F32(1e-10)), (F32(6e6), F32(0.01)), (F32(1e28), F32(1e-45)))
   rows = scattered_rows(1, 100).map(row => Row { ..row, reflectance: [red, red / 2.0, 0.0] })
