@@ -6,7 +6,7 @@ import parallel
 import random
 import /coder/container
 import /demo/pearl
-import ./made_terms { flat, needle }
+import ./made_terms { flat, needle, rough }
 
 const draw_count = 1_000_000
 
@@ -25,6 +25,10 @@ fn main() {
   check_faint_colors()
   check_refusals(the_pearl)
   for sampler in [the_pearl, sampler_of(flat()), sampler_of(needle())] { check_ends(sampler) }
+
+  // Noisy rays are allowed a wide miss, so most of these have to be quiet.
+  noises = parallel.filled_by(60, check_rough_material)
+  check(noises.count(noise => noise <= 2.0) >= 45, "the rough materials have the noises {noises}")
 }
 
 fn check_flat() {
@@ -59,10 +63,11 @@ fn check_lamp(sampler: Sampler) {
   radius = 5.0.to_radians()
   hits = tally_within(sampler, view, mirror, radius)
   check_colors("the lamp", hits.mean, [0.0600, 0.0606, 0.0543], 0.02)
-  over_lamp = sum_within(mirror, radius, light => [sampler.density(light, view)])
-  check_near("the share that hit the lamp", hits.share, over_lamp[0], 0.02)
-  over_sky = sum_within(mirror, pi, light => [sampler.density(light, view)])
-  check_near("the share that give a ray", tally(sampler, view).share, over_sky[0], 0.01)
+  var over_lamp = 0.0, over_sky = 0.0
+  sweep(mirror, radius, (light, area) => { over_lamp += area * sampler.density(light, view) })
+  sweep(mirror, pi, (light, area) => { over_sky += area * sampler.density(light, view) })
+  check_near("the share that hit the lamp", hits.share, over_lamp, 0.02)
+  check_near("the share that give a ray", tally(sampler, view).share, over_sky, 0.01)
 }
 
 fn check_needle() {
@@ -109,6 +114,53 @@ fn check_ends(sampler: Sampler) {
   }
 }
 
+// Under a lamp of any size, anywhere, the rays agree with a plain sum of lookups and of densities.
+// Returns their noise over the whole sky.
+fn check_rough_material(seed: Int) -> F64 {
+  var rng = random.new(seed), terms = List<u8>()
+  for _ in 0..=seed % 4 { terms.extend(rough(edit rng)) }
+  sampler = sampler_of(terms)
+  zenith = [0.0, 90.0 * rng.float(), 90.0 * rng.float(), 87.0 + 3.0 * rng.float(), 90.0][seed % 5]
+  azimuth = 360.0 * rng.float()
+  view = Direction.from_degrees(zenith, azimuth)
+  lamp = Direction.from_degrees(90.0 * rng.float(), 360.0 * rng.float())
+  radius = pi * (0.1 + 0.9 * rng.float())
+  var colors = [Estimate {}; 3], share = Estimate {}
+  sweep(Direction.from_degrees(zenith, azimuth + 180.0), pi, (light, area) => {
+    if light.z < 0.0 or cosine_between(light, lamp) < radius.cos() { return }
+    density = sampler.density(light, view)
+    share.add(density, area, density)
+    for channel, value in sampler.material.reflectance(light, view) {
+      colors[channel].add(F64(value) * light.z, area, density)
+    }
+  })
+
+  hits = tally_within(sampler, view, lamp, radius)
+  share.check("the share of rough material {seed}", hits.share)
+  for channel, color in colors {
+    color.check("rough material {seed}, color {channel}", hits.mean[channel])
+  }
+
+  tally(sampler, view).noise
+}
+
+// A sum over a sweep. The variance is a bound on that of its difference from the rays' mean.
+data Estimate { sum: F64 = 0.0, variance: F64 = 0.0 }
+
+fn Estimate.add(edit self, value: F64, area: F64, density: F64) {
+  @sum += value * area
+  @variance += (value * area).powi(2) + value * value * area / (density * F64(draw_count))
+}
+
+fn Estimate.check(self, name: Str, found: F64) {
+  tolerance = 5.0 * @variance.sqrt()
+  check(
+    tolerance.is_finite() and found.is_near(@sum, tolerance),
+    "{name}: {found} should be within {tolerance} of {@sum}",
+  )
+}
+
+fn cosine_between(a: Direction, b: Direction) -> F64 { a.x * b.x + a.y * b.y + a.z * b.z }
 fn at(zenith: F64) -> Direction { Direction.from_degrees(zenith, 0.0) }
 fn sampler_of(terms: [u8]) -> Sampler { Sampler(luster.decode(container.wrap(terms))) }
 
@@ -141,8 +193,7 @@ fn tally_within(sampler: Sampler, view: Direction, center: Direction, radius: F6
   least_cosine = radius.cos()
   for _ in 0..draw_count {
     ray = sampler.draw(view, [rng.float(), rng.float(), rng.float()]) else continue
-    light = ray.light
-    if light.x * center.x + light.y * center.y + light.z * center.z < least_cosine { continue }
+    if cosine_between(ray.light, center) < least_cosine { continue }
     for channel, weight in ray.weight { mean[channel] += weight / F64(draw_count) }
     squares += ray.weight.sum().powi(2) / F64(draw_count)
     count += 1
@@ -152,32 +203,26 @@ fn tally_within(sampler: Sampler, view: Direction, center: Direction, radius: F6
   Tally { mean, noise, share: F64(count) / F64(draw_count) }
 }
 
-// Sums values per steradian over the directions within an angle of `center`. Its grid knows nothing
-// of the sampler's patches, and is finest in the middle.
-fn sum_within<n>(center: Direction, radius: F64, values_at: fn(Direction) -> [F64; n]) -> [F64; n] {
+// Visits a light in each cell of a grid that covers an angle around `center`, with the cell's solid
+// angle. The grid knows nothing of the sampler's patches, and is finest in the middle.
+fn sweep(center: Direction, radius: F64, visit: fn(Direction, F64)) {
   (circles, spokes) = (1000, 720)
   (height, level) = (F64(center.z), F64(center.x).hypot(center.y))
   heading = F64(center.y).atan2(center.x)
   (east, north) = (heading.cos(), heading.sin())
-  var sums = [0.0; n], rng = random.new(1)
+  var rng = random.new(2)
   for circle in 0..circles {
-    inner = radius * (F64(circle) / F64(circles)).powi(2)
-    outer = radius * (F64(circle + 1) / F64(circles)).powi(2)
-    solid_angle = (inner.cos() - outer.cos()) * tau / F64(spokes)
-    (sine, cosine) = (((inner + outer) / 2.0).sin(), ((inner + outer) / 2.0).cos())
-    shift = rng.float()
+    inner = (radius * (F64(circle) / F64(circles)).powi(2)).cos()
+    outer = (radius * (F64(circle + 1) / F64(circles)).powi(2)).cos()
     for spoke in 0..spokes {
-      turn = tau * (F64(spoke) + shift) / F64(spokes)
+      cosine = inner + rng.float() * (outer - inner)
+      sine = (1.0 - cosine * cosine).sqrt()
+      turn = tau * (F64(spoke) + rng.float()) / F64(spokes)
       (down, left) = (sine * turn.cos(), sine * turn.sin())
       (ahead, z) = (cosine * level + down * height, cosine * height - down * level)
-      light = Direction.of(
-        F32(ahead * east - left * north),
-        F32(ahead * north + left * east),
-        F32(z),
-      ) else panic("a rotation keeps the length")
-      for i, value in values_at(light) { sums[i] += solid_angle * value }
+      (x, y) = (ahead * east - left * north, ahead * north + left * east)
+      light = Direction.of(F32(x), F32(y), F32(z)) else panic("a rotation keeps the length")
+      visit(light, (inner - outer) * tau / F64(spokes))
     }
   }
-
-  sums
 }
