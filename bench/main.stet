@@ -1,6 +1,6 @@
 // Times the package on a table with a row for every degree.
 
-import luster { Direction, Rgb }
+import luster { Direction, Rgb, Sampler }
 import random
 import /demo/pearl
 
@@ -17,14 +17,18 @@ fn main() {
       "{encoding.bytes.size} bytes: error {encoding.error().to_fixed(4)}, encoded in {took.ms()} ms"
     )
     time_lookups(encoding.bytes)
+    time_rays(encoding.bytes)
   }
+}
+
+fn random_directions() -> List<Direction> {
+  var rng = random.new(1)
+  List.filled_by(2 * batch, _ => Direction.from_degrees(90.0 * rng.float(), 360.0 * rng.float()))
 }
 
 // Each sum is printed so that its lookups can't be optimized away.
 fn time_lookups(bytes: [u8]) {
-  var rng = random.new(1)
-  directions =
-    List.filled_by(2 * batch, _ => Direction.from_degrees(90.0 * rng.float(), 360.0 * rng.float()))
+  directions = random_directions()
   start = Clock.monotonic()
   material = luster.decode(bytes)
   Console.print("  decoded in {(Clock.monotonic() - start).micros()} us")
@@ -53,4 +57,27 @@ fn time_batches(
 
   nanoseconds = (Clock.monotonic() - start).float_seconds() * 1e9 / F64(batch * batch)
   Console.print("  {title}: {nanoseconds.to_fixed(1)} ns a lookup (sum {sum.to_fixed(3)})")
+}
+
+fn time_rays(bytes: [u8]) {
+  var rng = random.new(2)
+  numbers = List.filled_by(2 * batch, _ => [rng.float(), rng.float(), rng.float()])
+  directions = random_directions()
+  material = luster.decode(bytes)
+  start = Clock.monotonic()
+  sampler = Sampler(material)
+  Console.print("  prepared for rays in {(Clock.monotonic() - start).micros()} us")
+  time_calls("draw", (i, j) => sampler.draw(directions[i], numbers[j])?.weight.sum() else 0.0)
+  time_calls("density", (i, j) => sampler.density(directions[j], directions[i]))
+}
+
+fn time_calls(name: Str, call: fn(Int, Int) -> F64) {
+  var sum = 0.0
+  start = Clock.monotonic()
+  for shift in 0..batch {
+    for i in 0..batch { sum += call(i, shift + i) }
+  }
+
+  nanoseconds = (Clock.monotonic() - start).float_seconds() * 1e9 / F64(batch * batch)
+  Console.print("  {nanoseconds.to_fixed(1)} ns a {name} (sum {sum.to_fixed(3)})")
 }
