@@ -82,7 +82,10 @@ fn check_faint_colors() {
   check_colors("a red needle on faint blue", drawn.mean, [0.570, 0.0, 0.000002996], 0.03)
 
   // Rays that only followed the brightness would seldom find this needle.
-  hidden = tally(sampler_of(flat(colors: red) + needle(-32, blue)), at(45.0))
+  sampler = sampler_of(flat(colors: red) + needle(-32, blue))
+  hits = tally_within(sampler, at(45.0), Direction.from_degrees(45.0, 180.0), 0.003)
+  check(hits.share > 0.1, "only {hits.share} of the draws find a faint needle")
+  hidden = tally(sampler, at(45.0))
   check_colors("a faint blue needle on red", hidden.mean, [pi, 0.0, 0.570 * (-50.0).exp2()], 0.01)
 }
 
