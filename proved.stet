@@ -1,6 +1,6 @@
 // The rules that compare two calls. This file is only here for its proofs.
 
-import ./luster { Direction, Material, NoiseFloor, Rgb, Row, decode, encode }
+import ./luster { Direction, Material, NoiseFloor, Rgb, Row, Sampler, decode, encode }
 import ./coder/container
 import ./coder/material { from_terms }
 import ./coder/measurements { error_of, rearrange }
@@ -119,4 +119,16 @@ pub proof fn a_larger_budget_is_never_worse(
       identical(first.error(), second.error()) or second.error() < first.error()
     }
   }
+}
+
+// No light is out of the rays' reach, in any color, however faint.
+pub proof fn whatever_shines_has_a_density(material: Material, light: Direction, view: Direction) {
+  claim if material.reflectance(light, view).any(value => value != 0.0) {
+    Sampler(material).density(light, view) > 0.0
+  }
+}
+
+// The material that gives no rays is the one whose bytes are only the container.
+pub proof fn only_the_shortest_bytes_have_no_terms(bytes: [u8]) {
+  claim if decode(bytes) returns material { material.has_terms() == (bytes.size > 8) }
 }

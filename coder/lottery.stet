@@ -9,11 +9,20 @@ const least_tickets = 100
 
 // A patch holds the tickets from its own start up to the next one.
 pub type Lottery { starts: [u32; patch_count + 1] }
+  claim @starts[0] == 0
+  claim every late in 0..=patch_count {
+    every early in 0..late { @starts[early] < @starts[late] }
+  }
 
 // The shares should add up to 1, or be all zero.
 pub fn Lottery.new(shares: [F64; patch_count]) -> Lottery {
   var starts = [u32(0); patch_count + 1]
   for patch, share in shares {
+    invariant starts[0] == 0 and starts[patch] <= patch * (least_tickets + shared_tickets)
+    invariant every late in 0..=patch {
+      every early in 0..late { starts[early] < starts[late] }
+    }
+
     won = (share * F64(shared_tickets)).to_int_clamped(0, shared_tickets)
     starts[patch + 1] = starts[patch] + u32(least_tickets + won)
   }
@@ -28,6 +37,8 @@ pub fn Lottery.pick(self, number: Fraction) -> Patch {
 
 // The share of all numbers that pick a patch.
 pub fn Lottery.chance_of(self, patch: Patch) -> F64 {
+  claim 1e-10 <= result <= 1e10
+
   F64(@starts[patch + 1] - @starts[patch]) / F64(@total())
 }
 
@@ -35,6 +46,10 @@ fn Lottery.total(self) -> Int { @starts[patch_count] }
 
 fn Lottery.holder_of(self, ticket: Int) -> Patch {
   require 0 <= ticket < @total()
+
+  claim every patch in 0..patch_count {
+    (result == patch) == (@starts[patch] <= ticket < @starts[patch + 1])
+  }
 
   @starts.partition_point(start => start <= ticket) - 1
 }

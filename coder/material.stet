@@ -58,6 +58,7 @@ pub fn Material.has_terms(self) -> Bool { not @blocks.is_empty() }
 pub simd fn Material.reflectance(self, light: Direction, view: Direction) -> Rgb {
   claim is_drawable(result)
   claim if light.z < 0.0 or view.z < 0.0 { result == [0.0; 3] }
+  claim if not @has_terms() { result == [0.0; 3] }
   claim never panics
   claim terminates
   claim never allocates
@@ -137,6 +138,7 @@ pub inline fn each_value(
 
 inline fn Material.value_at(self, gloss: Spot, spread: Spot, balance: Spot) -> Rgb {
   claim is_drawable(result)
+  claim if not @has_terms() { result == [0.0; 3] }
 
   var red = [F32(0); lanes], green = [F32(0); lanes], blue = [F32(0); lanes]
   for block in @blocks {
@@ -177,6 +179,7 @@ inline fn blend(curve: [Knot], spot: Spot, lane: Size) -> F32 {
 
 inline fn total(row: [F32; lanes]) -> F32 {
   claim if row.all(value => 0.0 <= value <= max_sum) { 0.0 <= result < F32.infinity() }
+  claim if row == [0.0; lanes] { result == 0.0 }
 
   var half = [F32(0); 4]
   for k in 0..4 { half[k] = row[k] + row[k + 4] }

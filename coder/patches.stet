@@ -33,6 +33,8 @@ fn sag_at(knot: Int) -> F64 {
 // Returns a light in a patch, or none if it isn't above the horizon. Uniform fractions spread its
 // halfway vector evenly over the patch.
 pub fn light_in(patch: Patch, view: Direction, outward: Fraction, around: Fraction) -> Direction? {
+  claim if result is some(light) { light.z > 0.0 }
+
   ring = rings[patch / sector_count]
   sag = ring.inner_sag + outward * ring.width
   side = 2.0 * around - 1.0
@@ -64,6 +66,8 @@ const tiny = 1e-12
 
 // The density per steradian with which `light_in` gives a light that's in the patch.
 pub fn density_in(patch: Patch, light: Direction, view: Direction) -> F64 {
+  claim 0.1 <= result <= 1e20
+
   (x, y, z) = (F64(light.x) + view.x, F64(light.y) + view.y, F64(light.z) + view.z)
   solid_angle = 2.0 * sector_angle * rings[patch / sector_count].width
 
