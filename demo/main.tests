@@ -91,3 +91,33 @@ test "a table of two terms keeps its colors, near 1 and in raw counts" {
   expect F64(luster.decode(encoding.bytes).reflectance(light, view)[1]).is_near(green, 0.1 * green)
   expect encoding.error() <= 0.05
 }
+
+test "under the window, both ways show the same pearl, and the right one has less noise" {
+  set_time_limit(120s)
+  sampler = Sampler(luster.decode(luster.encode(pearl.measure(18, 0.0), 512).bytes))
+  bytes = window_picture(sampler)
+  pixels = bytes.strip_prefix("P6 480 240 255\n") else panic("the header is wrong")
+  expect pixels.size == 3 * 480 * 240
+  var rng = random.new(2), squares = [0, 0], lean = 0, count = 0
+  for row in 0..tile by 12 {
+    for column in 0..tile by 12 {
+      (x, y) = (across(column), -across(row))
+      settled = Int(sky.pixel(x, y, sampler, :by_shine, 1000, edit rng)[1])
+      lean += Int(sky.pixel(x, y, sampler, :by_cosine, 1000, edit rng)[1]) - settled
+      for side in 0..2 {
+        squares[side] += (Int(pixels[3 * (480 * row + 240 * side + column) + 1]) - settled).pow(2)
+      }
+
+      count += 1
+    }
+  }
+
+  // With many rays, the two ways differ by under one level in 255, on average.
+  expect lean.abs() < count
+  expect 3 * squares[1] < 2 * squares[0]
+
+  // The window's reflection is on the same side as the window.
+  left = sky.pixel(-0.3, 0.3, sampler, :by_shine, 1000, edit rng)
+  right = sky.pixel(0.3, 0.3, sampler, :by_shine, 1000, edit rng)
+  expect left[1] > right[1] + 10
+}
