@@ -1,6 +1,6 @@
 # luster
 
-Packs a table of measured shine, such as a pearl's, into about a kilobyte that a renderer looks up directly.
+Packs a table of measured shine, such as a pearl's, into about a kilobyte that a renderer looks up directly, and draws rays from.
 
 It rearranges the table around the mirror direction and fits a sum of terms. Each term is a product of three short nonnegative curves, rounded on a logarithmic scale. Terms are added until the byte budget runs out, or until no other is found that lowers the error.
 
@@ -38,6 +38,41 @@ fn main() {
 - The floor is `encode`'s third argument, 0.01 unless you give it. It's best near the noise of your readings, in their units.
 - An encoding takes 8 bytes, and 126 for each term. The format is described in coder/container.stet, term.stet and log_scale.stet.
 
+## Draw rays
+
+A `Sampler` chooses light directions that follow the shine.
+
+```stet
+import pearls/luster { Direction, Row, Sampler }
+import random
+
+fn main() {
+  // One row makes a matte material, which reflects pi times its reflectance.
+  view = Direction.from_degrees(60.0, 0.0)
+  encoding = luster.encode([Row { light: view, view, reflectance: [0.2, 0.1, 0.1] }], 134)
+  sampler = Sampler(luster.decode(encoding.bytes))  // Prepare each material once.
+
+  var rng = random.new(1), red = 0.0
+  for _ in 0..10_000 {
+    // No ray counts as a weight of zero, so don't draw again in its place.
+    ray = sampler.draw(view, [rng.float(), rng.float(), rng.float()]) else continue
+    sky = if ray.light.x > 0.0 { 2.0 } else { 0.0 }  // Half of the sky is lit.
+    red += ray.weight[0] * sky / 10_000.0
+  }
+
+  Console.print(red.to_fixed(1))  // 0.6
+
+  lamp = Direction.from_degrees(30.0, 180.0)
+  Console.print(sampler.density(lamp, view).to_fixed(1))  // 0.3
+}
+```
+
+- `draw` takes three numbers from 0 to 1, ends included, and returns a ray or none. The first picks a patch of the sky, and the other two pick a place in it.
+- A ray has its `light`, its `density` per steradian, and its `weight`: the lookup, times the cosine of the light's zenith, over the density. The last two are F64s, so that the faintest and the brightest materials fit.
+- `density(light, view)` is for weighing rays that you aim at lamps. It takes the light first, as a lookup does, but here the order matters.
+- A sampler keeps its material, so look up in `sampler.material`. With eight terms it keeps about 51 KB in all.
+- Noise is the standard deviation of a weight's mean color, over its mean. The demo's pearl has about 0.2 with the viewer up to 80 degrees from the normal, and up to about 0.5 nearer the horizon.
+
 ## Limits
 
 **A floor far below the values can spoil a fit.** Keep it above a millionth of the brightest value. The reported error shows each of these:
@@ -53,18 +88,24 @@ fn main() {
 | Between the rows | 10 times the truth | Black |
 | Past the last row, toward the horizon | 64 times the truth, or twice the brightest measurement | Black |
 
+**Rays can be noisy where the shine is a thin band along the horizon.** Preparing can miss such a band, which then gets few rays. Their mean is still right, but slow to settle. Of 400 materials with random, jagged curves, half had a noise under 0.9, one in ten had over 2.3, and the worst had 206.
+
+**A direction's F32s blur the sharpest highlight,** for a viewer within a tenth of a degree of the horizon. There we saw the mean weight off by up to 2%, and the density's sum by up to 14%.
+
 ## Try it
 
     stet build demo/main.stet -o tmp/demo && tmp/demo
     stet build bench/main.stet -o tmp/bench && tmp/bench
 
-The demo encodes a made-up pearl, and draws it above its decoded twin in pearls.ppm. The benchmark uses the same pearl's table of 1,458,000 rows. On a four-core Xeon:
+The demo encodes a made-up pearl, and draws it above its decoded twin in pearls.ppm. In window.ppm it draws the decoded pearl under a sky with a bright window, with 16 rays a pixel: by the cosine on the left, and by the shine on the right. The benchmark uses the same pearl's table of 1,458,000 rows. On a four-core Xeon:
 
 | Bytes | Terms | Error | Encoding | One lookup | In a batch |
 |-:|-:|-:|-:|-:|-:|
 | 512 | 4 | 0.0194 | 1.0 s | 57 ns | 23 ns |
 | 1,016 | 8 | 0.0053 | 2.1 s | 57 ns | 23 ns |
 | 2,024 | 16 | 0.0030 | 5.0 s | 58 ns | 24 ns |
+
+With 4 to 16 terms, preparing for rays takes about 5 ms, a draw about 250 ns, and a density about 25 ns. A program that never makes a `Sampler` has none of its code.
 
 ## What's proved
 
@@ -91,6 +132,18 @@ No proof says that the tries are any good: a fit that only proposed useless term
 
 The proofs stop at the package's own functions for reading the curves and measuring the error. That those follow the format and the formula above is only tested. They also assume Stet's libraries, and that parallel work gives a plain loop's result.
 
+### Of rays
+
+Whatever the bytes, the directions and the numbers:
+
+- A drawn ray is above the horizon. Its density is positive and finite, and has the same bits as the one that you get by asking.
+- Its weight is exactly the usual lookup, times the cosine, over that density. It's finite and never negative.
+- There's no ray for a viewer below the surface, a material with no terms, or a number that's out of range or NaN.
+- An asked density is 0 if either direction is below the surface or there are no terms. Otherwise it's positive and finite, so it's positive wherever any color of the lookup isn't black.
+- Preparing, drawing and asking always end, and never panic, short of running out of memory. Drawing and asking change nothing, and the compiler checks for this package's own build that they don't allocate.
+
+No proof says that lights are drawn as often as their density says, or even that a draw ever gives a ray. So that no light is lost or invented is only tested.
+
 ## What's checked at run time
 
 A caller's mistake in one of these is a panic: a batch's three lists have the same size, the noise floor is positive and finite, and the angles given to `Direction.from_degrees` are finite.
@@ -100,6 +153,8 @@ A caller's mistake in one of these is a panic: a batch's three lists have the sa
 - Lookups match a plain reading of the format. The reported error matches its formula, and is finite and never negative.
 - The bytes and errors are the same on 1, 2, 3, 4 and 16 cores, for one table of 250,000 rows.
 - How well the curves fit, and that the tries find enough terms to use the budget. That includes 500 tables that were made from one term with zeros in it, 48 from two terms in units up to 65,535, 32 with stray readings, 60 with shadows or ripples, one with room for 24 terms, and 60 coarse ones that mustn't have a glint beside the highlight. All the tables in the tests are made up, and none is from a real instrument.
+- Rays have unit length, and are drawn as often as their density says. Each color's mean weight is the light that the material reflects. That's over a million draws each, for the demo's pearl, a flat material, the sharpest highlight, two materials with a faint color, and 60 with jagged curves.
+- The noise of rays is at most 0.6 for the pearl up to 80 degrees and for a flat material up to 88, and at most 2 for the sharpest highlight at 45. Their times and a sampler's size are only measured.
 - Bytes that are cut short or have a flipped bit are refused.
 
 `stet prove` checks the proofs. `stet test --scripts` runs the tests, including the programs in checks/.
