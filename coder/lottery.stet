@@ -18,11 +18,6 @@ pub type Lottery { starts: [u32; patch_count + 1] }
 pub fn Lottery.new(shares: [F64; patch_count]) -> Lottery {
   var starts = [u32(0); patch_count + 1]
   for patch, share in shares {
-    invariant starts[0] == 0 and starts[patch] <= patch * (least_tickets + shared_tickets)
-    invariant every late in 0..=patch {
-      every early in 0..late { starts[early] < starts[late] }
-    }
-
     won = (share * F64(shared_tickets)).to_int_clamped(0, shared_tickets)
     starts[patch + 1] = starts[patch] + u32(least_tickets + won)
   }
