@@ -4,7 +4,6 @@
 // patches of its own size. Each ring is cut into sectors, by the azimuth from the viewer's. The
 // surface has no grain, so a patch is one sector on the viewer's left and its twin on the right.
 
-import arrays
 import math { pi }
 import ./angles { Direction, locate, position_of }
 import ./term { gloss_knots }
@@ -21,7 +20,7 @@ pub type Fraction = F64 where 0.0 <= it <= 1.0
 // A halfway vector's sag is 1 minus its height. Equal steps of it sweep equal solid angles.
 data Ring { inner_sag: F64, width: F64 where 1e-7 <= it <= 1.0 }
 
-const rings: [Ring; ring_count] = arrays.filled_by(ring => {
+const rings: List<Ring> = List.filled_by(ring_count, ring => {
   Ring { inner_sag: sag_at(ring), width: sag_at(ring + 1) - sag_at(ring) }
 })
 

@@ -1,7 +1,6 @@
 // Draws light directions that follow a material's shine. A lottery picks a patch of the sky, and
 // the light is drawn evenly from that patch.
 
-import arrays
 import ./angles { Direction }
 import ./lottery { Lottery }
 import ./material { Material }
@@ -69,7 +68,12 @@ pub fn Sampler.draw(self, view: Direction, numbers: [F64; 3]) -> Ray? {
 
   // Rounding can move a light into the next patch, so its density is asked for like any other's.
   density = @density(light, view)
-  weight = arrays.map(@material.reflectance(light, view), value => weigh(value, light.z, density))
+  [red, green, blue] = @material.reflectance(light, view)
+  weight = [
+    weigh(red, light.z, density),
+    weigh(green, light.z, density),
+    weigh(blue, light.z, density),
+  ]
   Ray { light, density, weight }
 }
 
@@ -105,7 +109,7 @@ fn band_of(view: Direction) -> Int {
   (spread * F32(band_count)).to_int_clamped(0, band_count - 1)
 }
 
-const edge_viewers: [Direction; band_count + 1] = arrays.filled_by(viewer_at)
+const edge_viewers: List<Direction> = List.filled_by(band_count + 1, viewer_at)
 
 fn viewer_at(edge: Size) -> Direction {
   spread = F32(edge) / F32(band_count)

@@ -1,6 +1,5 @@
 // Draws a pearl under a sky with a bright window, by sending a few rays from each pixel.
 
-import arrays
 import luster { Direction, Material, Ray, Sampler }
 import math { pi, tau }
 import random
@@ -20,7 +19,7 @@ pub fn pixel(
   normal = normal_at(x, y) else return cloth
   camera = Direction.from_degrees(0.0, 0.0)
   view = seen_from(normal, camera)
-  var sums = [0.0; 3]
+  var color = [F32(0); 3]
   for _ in 0..ray_count {
     drawn = match aim {
       :by_cosine => draw_by_cosine(sampler.material, view, rng.float(), rng.float())
@@ -31,18 +30,18 @@ pub fn pixel(
 
     // The camera's own frame is the one whose normal is `view`, so this turns the light back.
     radiance = radiance_from(seen_from(view, ray.light))
-    for channel, weight in ray.weight { sums[channel] += weight * radiance }
+    for channel, weight in ray.weight { color[channel] += F32(weight * radiance / F64(ray_count)) }
   }
 
-  arrays.map(sums, sum => to_screen(F32(sum / F64(ray_count))))
+  [to_screen(color[0]), to_screen(color[1]), to_screen(color[2])]
 }
 
 fn draw_by_cosine(material: Material, view: Direction, outward: F64, around: F64) -> Ray? {
   (level, azimuth) = (outward.sqrt(), tau * around)
   (x, y, z) = (level * azimuth.cos(), level * azimuth.sin(), (1.0 - outward).sqrt())
   light = try Direction.of(F32(x), F32(y), F32(z))
-  weight = arrays.map(material.reflectance(light, view), value => pi * F64(value))
-  Ray { light, density: z / pi, weight }
+  [red, green, blue] = material.reflectance(light, view)
+  Ray { light, density: z / pi, weight: [pi * F64(red), pi * F64(green), pi * F64(blue)] }
 }
 
 // The sky is brightest overhead. The window has four panes, above the camera and to its left.
