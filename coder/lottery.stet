@@ -14,7 +14,7 @@ pub type Lottery { starts: [u32; patch_count + 1] }
     every early in 0..late { @starts[early] < @starts[late] }
   }
 
-// The shares should add up to 1, or be all zero.
+// The shares should add up to 1 at most.
 pub fn Lottery.new(shares: [F64; patch_count]) -> Lottery {
   var starts = [u32(0); patch_count + 1]
   for patch, share in shares {

@@ -20,7 +20,7 @@ pub data Ray {
 }
 
 // Viewers at similar zeniths share a lottery. Within such a band, the highlight moves from one knot
-// of the color curve to the next, so the viewers at its two edges see all that it can look like.
+// of the color curve to the next, so a survey of its two edges finds each of its colors.
 const band_count = spread_knots - 1
 
 // A material that's been prepared for drawing rays.
