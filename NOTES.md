@@ -1,10 +1,10 @@
 # Notes
 
 ## Open questions
-None.
+- **Should a low light fade too?** The ticket "Fade the rim" fades by the viewer's zenith alone. But then swapping the light and the viewer would change the value, against SPEC.md and rule 1. So the fade goes by whichever of the two is lower in the sky. That differs from the ticket only where the light is both past the angle and lower than the viewer: flat, faded from 60, with the light at 80 and the viewer at 20, gives 0.347 and not 1. To fade by the viewer alone, the owner would have to give up rule 1 for faded materials.
 
 ## Rules that must always hold
-1. Swapping the light and the viewer gives exactly the same decoded value.
+1. Swapping the light and the viewer gives exactly the same decoded value, with or without a fade.
 2. No decoded reflectance is negative, infinite or NaN, whatever bytes it came from.
 3. Unmeasured angles have no influence on the fit.
 4. A term is kept only if it lowers the error after rounding: the error is lower than it was before the term was added, and leaving out any kept term raises it. The error is the one in logarithms that README.md gives.
@@ -13,11 +13,16 @@ None.
 7. The reported error is that of the encoded bytes. It's finite, and never negative.
 8. Room for a term is left unused only when the encoder has tried for another and found none.
 9. No light is lost or invented, in any color, however faint: every direction that shines can be drawn, and is drawn as often as its density says.
-10. A drawn ray's density has the same bits as the one that's asked for, and its weight is the usual lookup, times the cosine of the light's zenith, over that density.
+10. A drawn ray's density has the same bits as the one that's asked for, and its weight is the usual lookup, with any fade, times the cosine of the light's zenith, over that density.
 11. No bytes that decode, and no directions or numbers, make preparing, drawing or asking crash, hang, or give a negative, infinite or NaN density or weight.
+12. A fade never brightens a lookup, and dims all three colors by the same factor.
+13. With no fade, or an angle of 90, every lookup, ray and density has the same bits as before there were fades.
 
 ## Other rules
 - A lookup is black if the light or the viewer is below the surface. The horizon itself counts as above.
+- A fade angle is from 0 to 90 degrees, ends included. Any other, or NaN, is refused with a reason. If the bytes are damaged too, that's the reason given.
+- When the lower of the light and the viewer is past the fade angle, a lookup is multiplied by the cosine of that one's zenith, over the cosine of the angle. Batches fade alike.
+- A fade belongs to one decoded material, and has no part in the bytes or the reported errors.
 - The surface has no grain: it looks the same when it's spun about its normal or seen in a mirror. Measurements that differ only in those ways count as repeats.
 - Repeats decode as their geometric mean, taken with the noise floor added, so 1 and 3 give 1.734. If they're more than a factor of about 10,000 apart, the fit can stop short of that, on the dark side.
 - Every measured row counts equally, so angles that are measured more densely are fitted more closely.
