@@ -1,4 +1,6 @@
+import crc
 import random
+import ./checks/made_terms { rough }
 
 // A highlight over a body whose color changes with the angle between the light and the viewer.
 fn shine(light: Direction, view: Direction) -> Rgb {
@@ -255,4 +257,44 @@ test "terms that only fit the noise in a table are each needed too" {
   encoding = encode(rows, room_for(4))
   expect encoding.term_count() >= 2
   expect_every_term_is_needed(encoding, rows)
+}
+
+fn rough_bytes(edit rng: random.Rng, count: Size) -> List<u8> {
+  var terms = List<u8>()
+  for _ in 0..count { terms.extend(rough(edit rng)) }
+  container.wrap(terms)
+}
+
+// Some of these are below the surface, and some are exactly on the horizon.
+fn any_direction(edit rng: random.Rng) -> Direction {
+  toward = Direction.from_degrees(100.0 * rng.float(), 360.0 * rng.float())
+  if rng.below(10) > 0 { return toward }
+  Direction.of(toward.x, toward.y, [F32(0), -0.0][rng.below(2)]) else panic("it's straight up")
+}
+
+// A checksum of the bits of many lookups, batches, rays and densities.
+fn fingerprint(material: Material) -> u32 {
+  var rng = random.new(1), bytes = List<u8>(), batch = List<Rgb>.filled(2000, [0.0; 3])
+  lights = List.filled_by(batch.size, _ => any_direction(edit rng))
+  views = List.filled_by(batch.size, _ => any_direction(edit rng))
+  material.reflectances(lights, views, edit batch)
+  prepared = Sampler(material)
+  for i, view in views {
+    for value in material.reflectance(lights[i], view) { bytes.put_le32(value.bits()) }
+    for value in batch[i] { bytes.put_le32(value.bits()) }
+    bytes.put_le64(prepared.density(lights[i], view).bits())
+    ray = prepared.draw(view, [rng.float(), rng.float(), rng.float()]) else continue
+    for part in [ray.light.x, ray.light.y, ray.light.z] { bytes.put_le32(part.bits()) }
+    for weight in ray.weight { bytes.put_le64(weight.bits()) }
+    bytes.put_le64(ray.density.bits())
+  }
+
+  crc.crc32(0, bytes)
+}
+
+test "with no fade, lookups, rays and densities have the bits that they had before fades" {
+  (count, before) = each((1, u32(3_216_301_651)), (9, u32(634_871_870)))
+  var rng = random.new(count)
+  bytes = rough_bytes(edit rng, count)
+  expect fingerprint(decode(bytes)) == before
 }
