@@ -10,6 +10,7 @@ pub module
 
 import ./coder/angles
 import ./coder/container
+import ./coder/fade { Fade }
 import ./coder/material
 import ./coder/measurements
 import ./coder/sampler
@@ -25,6 +26,7 @@ pub type Sampler = sampler.Sampler
 pub type Ray = sampler.Ray
 pub type BadRow = measurements.BadRow
 pub type Damaged = container.Damaged
+pub type BadFadeAngle = fade.BadFadeAngle
 
 // The size of an encoding with one term.
 pub const min_budget = container.overhead + term_size
@@ -92,4 +94,14 @@ pub fn decode(bytes: [u8]) -> Material fails Damaged {
   claim terminates
 
   material.from_terms(container.unwrap(bytes))
+}
+
+// Decodes a material that fades to black at the horizon, from an angle of 0 to 90 degrees from the
+// normal. If the lower of the light and the viewer is past that angle, a lookup is multiplied by
+// the cosine of its zenith, over that of the angle. An angle of 90 fades nothing.
+pub fn decode_faded(bytes: [u8], fade_angle: F64) -> Material fails Damaged | BadFadeAngle {
+  claim never panics
+  claim terminates
+
+  material.from_terms(container.unwrap(bytes), Fade.from_degrees(fade_angle))
 }

@@ -76,7 +76,7 @@ pub inline fn position_of(light: Direction, view: Direction) -> Position {
 inline fn gap_squared(a: F32, b: F32) -> F32 { -((a - b) * (b - a)) }
 
 // Rounding can leave a ratio just outside its range.
-inline fn to_unit(ratio: F32) -> Unit {
+pub inline fn to_unit(ratio: F32) -> Unit {
   raised = if ratio > 0.0 { ratio } else { 0.0 }
   if raised < 1.0 { raised } else { 1.0 }
 }

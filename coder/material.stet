@@ -1,6 +1,7 @@
 // What a renderer holds: the decoded curves, laid out for looking up one pair of directions.
 
 import ./angles { Direction, Position, Spot, Unit, locate, position_of }
+import ./fade { Fade }
 import ./log_scale { Level, knot_of }
 import ./term {
   gloss_knots, spread_knots, color_knots, balance_knots, color_start, balance_start, term_size,
@@ -29,10 +30,10 @@ type Block {
   balance: [Knot; balance_knots] = [[0.0; lanes]; balance_knots],
 }
 
-pub type Material { blocks: List<Block> }
+pub type Material { blocks: List<Block>, fade: Fade }
 
 // Decodes rounded terms that are laid end to end.
-pub fn from_terms(terms: [u8]) -> Material {
+pub fn from_terms(terms: [u8], fade: Fade = Fade {}) -> Material {
   require terms.size % term_size == 0
 
   count = terms.size / term_size
@@ -48,7 +49,7 @@ pub fn from_terms(terms: [u8]) -> Material {
     }
   }
 
-  Material { blocks }
+  Material { blocks, fade }
 }
 
 pub fn Material.has_terms(self) -> Bool { not @blocks.is_empty() }
@@ -65,11 +66,12 @@ pub simd fn Material.reflectance(self, light: Direction, view: Direction) -> Rgb
 
   if light.is_below_surface() or view.is_below_surface() { return [0.0; 3] }
   at = position_of(light, view)
-  @value_at(
+  value = @value_at(
     locate(at.gloss, gloss_knots),
     locate(at.spread, spread_knots),
     locate(at.balance, balance_knots),
   )
+  @fade.apply(value, light, view)
 }
 
 // Looks up many pairs, faster than one at a time, and with exactly the same results.
@@ -89,11 +91,7 @@ pub simd fn Material.reflectances(self, lights: [Direction], views: [Direction],
     (i, value) => {
       invariant every j in 0..i { identical(out[j], @reflectance(lights[j], views[j])) }
 
-      out[i] = if lights[i].is_below_surface() or views[i].is_below_surface() {
-        [0.0; 3]
-      } else {
-        value
-      }
+      out[i] = @fade.apply(value, lights[i], views[i])
     },
   )
 }
@@ -112,8 +110,8 @@ inline fn Spots.set(edit self, i: Size, spot: Spot) {
 
 inline fn Spots.get(self, i: Size) -> Spot { Spot { knot: @knots[i], fraction: @fractions[i] } }
 
-// Visits the value at each of `count` positions. Finding the knots is a long chain of roots and
-// divisions, so that's done first for a whole batch, in vector lanes.
+// Visits the unfaded value at each of `count` positions. Finding the knots is a long chain of roots
+// and divisions, so that's done first for a whole batch, in vector lanes.
 pub inline fn each_value(
   material: Material,
   count: Size,

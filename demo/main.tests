@@ -121,3 +121,24 @@ test "under the window, both ways show the same pearl, and the right one has les
   right = sky.pixel(0.3, 0.3, sampler, :by_shine, 1000, edit rng)
   expect left[1] > right[1] + 10
 }
+
+test "the pearl fades past the angle, and its damaged bytes are still refused" {
+  set_time_limit(120s)
+  var bytes = luster.encode(pearl.measure(18, 0.0), 1024).bytes
+  (unfaded, faded) = (luster.decode(bytes), luster.decode_faded(bytes, 80.0))
+  light = Direction.from_degrees(40.0, 0.0)
+  for azimuth in [180.0, 77.0] {
+    (inside, past) = (Direction.from_degrees(79.0, azimuth), Direction.from_degrees(85.0, azimuth))
+    for channel, value in unfaded.reflectance(light, past) {
+      expect (faded.reflectance(light, past)[channel] / value).is_near(0.50191, 1e-4 * 0.50191)
+    }
+
+    for channel, value in unfaded.reflectance(light, inside) {
+      expect faded.reflectance(light, inside)[channel].bits() == value.bits()
+    }
+  }
+
+  bytes[500] ^= 4
+  expect luster.decode(bytes) fails luster.Damaged.bad_checksum
+  expect luster.decode_faded(bytes, 80.0) fails luster.Damaged.bad_checksum
+}
