@@ -17,17 +17,19 @@ Wrong is Shown {
 }
 
 fn main() {
-  the_pearl = Sampler(luster.decode(luster.encode(pearl.measure(18, 0.0), 1024).bytes))
+  pearl_bytes = luster.encode(pearl.measure(18, 0.0), 1024).bytes
+  the_pearl = Sampler(luster.decode(pearl_bytes))
   check_flat()
   check_pearl(the_pearl)
   check_lamp(the_pearl)
   check_needle()
   check_faint_colors()
+  check_fades(pearl_bytes)
   check_refusals(the_pearl)
   for sampler in [the_pearl, sampler_of(flat()), sampler_of(needle())] { check_ends(sampler) }
 
   // Noisy rays are allowed a wide miss, so most of these have to be quiet.
-  noises = parallel.filled_by(60, check_rough_material)
+  noises = parallel.filled_by(60, seed => check_rough_material(seed))
   check(noises.count(noise => noise <= 2.0) >= 45, "the rough materials have the noises {noises}")
 }
 
@@ -89,6 +91,24 @@ fn check_faint_colors() {
   check_colors("a faint blue needle on red", hidden.mean, [pi, 0.0, 0.570 * (-50.0).exp2()], 0.01)
 }
 
+fn check_fades(pearl_bytes: [u8]) {
+  hits = tally_within(sampler_of(flat(), 60.0), at(80.0), at(0.0), 30.0.to_radians())
+  check_colors("flat, faded from 60", hits.mean, [0.2728; 3], 0.01)
+  for angle in [0.0, 60.0, 80.0] {
+    (faded_pearl, faded_flat) =
+      (Sampler(luster.decode_faded(pearl_bytes, angle)), sampler_of(flat(), angle))
+    for zenith in [0.0, 45.0, 80.0] {
+      check_noise("the pearl at {zenith}, faded from {angle}", tally(faded_pearl, at(zenith)), 0.6)
+    }
+
+    check_noise("flat at 88, faded from {angle}", tally(faded_flat, at(88.0)), 0.6)
+    check_noise("the needle, faded from {angle}", tally(sampler_of(needle(), angle), at(45.0)), 2.0)
+    check_ends(faded_pearl)
+  }
+
+  _ = parallel.filled_by(18, i => check_rough_material(60 + i, 5.0 * F64(i)))
+}
+
 fn check_refusals(sampler: Sampler) {
   check(sampler.draw(at(45.0), [0.5; 3]) is not none, "there's no ray for good numbers")
   check(sampler.draw(at(91.0), [0.5; 3]) is none, "a viewer below the surface gets a ray")
@@ -119,10 +139,10 @@ fn check_ends(sampler: Sampler) {
 
 // Under a lamp of any size, anywhere, the rays agree with a plain sum of lookups and of densities.
 // Returns their noise over the whole sky.
-fn check_rough_material(seed: Int) -> F64 {
+fn check_rough_material(seed: Int, fade_angle: F64? = none) -> F64 {
   var rng = random.new(seed), terms = List<u8>()
   for _ in 0..=seed % 4 { terms.extend(rough(edit rng)) }
-  sampler = sampler_of(terms)
+  sampler = sampler_of(terms, fade_angle)
   zenith = [0.0, 90.0 * rng.float(), 90.0 * rng.float(), 87.0 + 3.0 * rng.float(), 90.0][seed % 5]
   azimuth = 360.0 * rng.float()
   view = Direction.from_degrees(zenith, azimuth)
@@ -165,7 +185,11 @@ fn Estimate.check(self, name: Str, found: F64) {
 
 fn cosine_between(a: Direction, b: Direction) -> F64 { a.x * b.x + a.y * b.y + a.z * b.z }
 fn at(zenith: F64) -> Direction { Direction.from_degrees(zenith, 0.0) }
-fn sampler_of(terms: [u8]) -> Sampler { Sampler(luster.decode(container.wrap(terms))) }
+
+fn sampler_of(terms: [u8], fade_angle: F64? = none) -> Sampler {
+  angle = fade_angle else return Sampler(luster.decode(container.wrap(terms)))
+  Sampler(luster.decode_faded(container.wrap(terms), angle))
+}
 
 fn check(holds: Bool, otherwise: Str) {
   if not holds { fail Wrong { what: otherwise } }

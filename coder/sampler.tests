@@ -1,5 +1,6 @@
 import random
 import /checks/made_terms { flat, needle }
+import ./fade { Fade }
 import ./material { from_terms }
 import ./term { balance_start, color_start, term_size }
 
@@ -71,6 +72,14 @@ test "there's no ray for a viewer below the surface, or a number that's out of r
       expect sampler.draw(at(45.0), numbers) is none
     }
   }
+}
+
+test "a faded material's rays weigh nothing for a viewer on the horizon" {
+  sampler = Sampler(from_terms(flat(), Fade.from_degrees(60.0)))
+  view = Direction.of(1.0, 0.0, 0.0) else panic("it's a unit vector")
+  ray = sampler.draw(view, [0.5; 3]) else panic("there's no ray")
+  expect_sound(sampler, view, ray)
+  expect ray.weight == [0.0; 3]
 }
 
 test "a material with no terms gives no ray, and has no density" {
