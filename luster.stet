@@ -100,6 +100,7 @@ pub fn decode(bytes: [u8]) -> Material fails Damaged {
 // normal. If the lower of the light and the viewer is past that angle, a lookup is multiplied by
 // the cosine of its zenith, over that of the angle. An angle of 90 fades nothing.
 pub fn decode_faded(bytes: [u8], fade_angle: F64) -> Material fails Damaged | BadFadeAngle {
+  claim succeeds == (0.0 <= fade_angle <= 90.0 and decode(bytes) returns _)
   claim never panics
   claim terminates
 

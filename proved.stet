@@ -1,7 +1,8 @@
 // The rules that compare two calls. This file is only here for its proofs.
 
-import ./luster { Direction, Material, NoiseFloor, Rgb, Row, Sampler, decode, encode }
+import ./luster { Direction, Material, NoiseFloor, Rgb, Row, Sampler, decode, decode_faded, encode }
 import ./coder/container
+import ./coder/fade { Fade }
 import ./coder/material { from_terms }
 import ./coder/measurements { error_of, rearrange }
 import ./coder/selection { needs_every_term }
@@ -131,4 +132,30 @@ pub proof fn whatever_shines_has_a_density(material: Material, light: Direction,
 // The material that gives no rays is the one whose bytes are only the container.
 pub proof fn only_the_shortest_bytes_have_no_terms(bytes: [u8]) {
   claim if decode(bytes) returns material { material.has_terms() == (bytes.size > 8) }
+}
+
+pub proof fn a_fade_never_brightens(bytes: [u8], angle: F64, light: Direction, view: Direction) {
+  claim if decode_faded(bytes, angle) returns faded {
+    every channel, value in decode(bytes).reflectance(light, view) {
+      faded.reflectance(light, view)[channel] <= value
+    }
+  }
+}
+
+pub proof fn a_fade_dims_the_colors_alike(
+  bytes: [u8],
+  angle: F64,
+  light: Direction,
+  view: Direction,
+) {
+  claim if decode_faded(bytes, angle) returns faded {
+    every channel, value in decode(bytes).reflectance(light, view) {
+      faded.reflectance(light, view)[channel]
+        == value * Fade.from_degrees(angle).factor_for(light, view)
+    }
+  }
+}
+
+pub proof fn a_fade_from_90_is_no_fade(bytes: [u8]) {
+  claim if decode(bytes) returns material { identical(decode_faded(bytes, 90.0), material) }
 }
