@@ -38,6 +38,43 @@ fn main() {
 - The floor is `encode`'s third argument, 0.01 unless you give it. It's best near the noise of your readings, in their units.
 - An encoding takes 8 bytes, and 126 for each term. The format is described in coder/container.stet, term.stet and log_scale.stet.
 
+## Fade the rim
+
+Instruments often stop at 60 or 70 degrees from the normal. Past that, lookups are guesses, and often too bright. `decode_faded` dims them, from an angle that you give down to black at the horizon.
+
+```stet
+import pearls/luster { Direction, Row }
+
+fn main() {
+  up = Direction.from_degrees(0.0, 0.0)
+  bytes = luster.encode([Row { light: up, view: up, reflectance: [0.4; 3] }], 134).bytes
+  unfaded = luster.decode(bytes)
+  faded = luster.decode_faded(bytes, 80.0)  // In degrees from the normal.
+
+  (inside, rim) = (Direction.from_degrees(75.0, 0.0), Direction.from_degrees(85.0, 0.0))
+  shares = [(up, inside), (up, rim), (rim, up)].map(((light, view)) => {
+    faded.reflectance(light, view)[0] / unfaded.reflectance(light, view)[0]
+  })
+
+  Console.print(shares.map(share => share.to_fixed(2)).join(" "))  // 1.00 0.50 0.50
+}
+```
+
+- Past the angle, a lookup is multiplied by the cosine of the zenith, over the cosine of the angle. Batches and the weights of rays fade too.
+- **A low light fades just as a low viewer does,** so that the two can still be swapped. The zenith is that of whichever is lower in the sky.
+- The angle is from 0 to 90, and 90 fades nothing. Any other, or NaN, fails with `BadFadeAngle`, which prints its reason.
+- The fade isn't in the bytes, so you can decode them again with another angle. `encoding.error()` is that of the unfaded material.
+
+**Fade only where the rim wasn't measured.** It dims good values as much as bad ones. Here is the error on the demo's pearl, in 1,024 bytes from rows 5 degrees apart, with the viewer from 80 to 90 degrees and the light anywhere:
+
+| Measured to | Unfaded | Faded from 80 |
+|-|-:|-:|
+| 60 degrees | 0.81 | 0.70 |
+| 70 degrees | 0.70 | 0.67 |
+| 80 degrees | 0.31 | 0.85 |
+
+The gain depends on the material. On another made-up pearl, fading from 80 cut the error from 0.38 to 0.17 when it was measured to 60, and raised it from 0.18 to 0.64 when it was measured to 80. Those figures are for fading by the viewer alone.
+
 ## Draw rays
 
 A `Sampler` chooses light directions that follow the shine.
@@ -71,7 +108,7 @@ fn main() {
 - A ray has its `light`, its `density` per steradian, and its `weight`: the lookup, times the cosine of the light's zenith, over the density. The last two are F64s, so that the faintest and the brightest materials fit.
 - `density(light, view)` is for weighing rays that you aim at lamps. It takes the light first, as a lookup does, but here the order matters.
 - A sampler keeps its material, so look up in `sampler.material`. With eight terms it keeps about 51 KB in all.
-- Noise is the standard deviation of a weight's mean color, over its mean. The demo's pearl has about 0.2 with the viewer up to 80 degrees from the normal, and up to about 0.5 nearer the horizon.
+- Noise is the standard deviation of a weight's mean color, over its mean. The demo's pearl has about 0.2 with the viewer up to 80 degrees from the normal, and up to about 0.5 nearer the horizon, or 0.8 with a fade.
 
 ## Limits
 
@@ -109,12 +146,18 @@ With 4 to 16 terms, preparing for rays takes about 5 ms, a draw about 250 ns, an
 
 ## What's proved
 
-Of lookups, whatever bytes they came from:
+Of lookups, whatever bytes they came from, and with or without a fade:
 
 - A batch gives the same bits as single lookups.
 - Swapping the light and the viewer gives exactly the same value, alone or in a batch.
 - No value is negative, infinite or NaN, however many terms there are. It's black if either direction is below the surface.
 - Lookups don't allocate. The compiler checks that for this package's own build.
+
+Of fades:
+
+- A fade never brightens a lookup, and multiplies all three colors by the same factor. Past the start of the fade, that's the lower direction's cosine over the start's, and elsewhere it's 1. Working out the start's cosine from your angle is only tested.
+- An angle of 90 gives the very same material as `decode` does.
+- `decode_faded` refuses exactly these: bytes that `decode` refuses, and an angle that's outside 0 to 90 or NaN.
 
 Of encoding:
 
@@ -126,7 +169,7 @@ Of encoding:
 - Room for a term is left unused only if the search for that term found none. The search makes at most six tries, and gives up only when all six fail to give a term that's worth keeping.
 - `encode` refuses exactly these: a budget under 134 bytes, a table with no measured row, and a measured row that's below the surface or has a value outside 0 to 1e28.
 
-`encode`, `decode` and both kinds of lookup always end, and no table, budget, bytes or directions make them panic, short of running out of memory.
+`encode`, `decode`, `decode_faded` and both kinds of lookup always end, and no table, budget, bytes, fade angle or directions make them panic, short of running out of memory.
 
 No proof says that the tries are any good: a fit that only proposed useless terms would meet them all.
 
@@ -134,10 +177,10 @@ The proofs stop at the package's own functions for reading the curves and measur
 
 ### Of rays
 
-Whatever the bytes, the directions and the numbers:
+Whatever the bytes, the fade, the directions and the numbers:
 
 - A drawn ray is above the horizon. Its density is positive and finite, and has the same bits as the one that you get by asking.
-- Its weight is exactly the usual lookup, times the cosine, over that density. It's finite and never negative.
+- Its weight is exactly the usual lookup, with any fade, times the cosine, over that density. It's finite and never negative.
 - There's no ray for a viewer below the surface, a material with no terms, or a number that's out of range or NaN.
 - An asked density is 0 if either direction is below the surface or there are no terms. Otherwise it's positive and finite, so it's positive wherever any color of the lookup isn't black.
 - Preparing, drawing and asking always end, and never panic, short of running out of memory. Drawing and asking change nothing, and the compiler checks for this package's own build that they don't allocate.
@@ -151,10 +194,11 @@ A caller's mistake in one of these is a panic: a batch's three lists have the sa
 ## What's only tested
 
 - Lookups match a plain reading of the format. The reported error matches its formula, and is finite and never negative.
+- With no fade, lookups, rays and densities have the bits that they had before there were fades, for 2,000 pairs of directions on each of two materials.
 - The bytes and errors are the same on 1, 2, 3, 4 and 16 cores, for one table of 250,000 rows.
 - How well the curves fit, and that the tries find enough terms to use the budget. That includes 500 tables that were made from one term with zeros in it, 48 from two terms in units up to 65,535, 32 with stray readings, 60 with shadows or ripples, one with room for 24 terms, and 60 coarse ones that mustn't have a glint beside the highlight. All the tables in the tests are made up, and none is from a real instrument.
-- Rays have unit length, and are drawn as often as their density says. Each color's mean weight is the light that the material reflects. That's over a million draws each, for the demo's pearl, a flat material, the sharpest highlight, two materials with a faint color, and 60 with jagged curves.
-- The noise of rays is at most 0.6 for the pearl up to 80 degrees and for a flat material up to 88, and at most 2 for the sharpest highlight at 45. Their times and a sampler's size are only measured.
+- Rays have unit length, and are drawn as often as their density says. Each color's mean weight is the light that the material reflects. That's over a million draws each, for the demo's pearl, a flat material, the sharpest highlight, two materials with a faint color, and 60 with jagged curves. With a fade, it's for a flat material and 18 with jagged curves.
+- The noise of rays is at most 0.6 for the pearl up to 80 degrees and for a flat material up to 88, and at most 2 for the sharpest highlight at 45. A few viewers are tried with fades too. Their times and a sampler's size are only measured.
 - Bytes that are cut short or have a flipped bit are refused.
 
 `stet prove` checks the proofs. `stet test --scripts` runs the tests, including the programs in checks/.

@@ -1,5 +1,5 @@
 #!/bin/sh
-# README.md's example of rays runs as shown, in a project of its own, and prints what it says.
+# README.md's examples of fades and rays run as shown, in another project, and print what they say.
 set -eu
 
 package=$(pwd)
@@ -10,8 +10,10 @@ cd "$work"
 stet new shop tool empty
 cd shop
 stet add "$package" pearls/luster
-sed -n '/^## Draw rays/,/^```$/p' "$package/README.md" | sed '1,/^```stet/d; $d' > src/main.stet
-sed -n 's|^ *Console.print.*  // ||p' src/main.stet > expected
-test -s expected
-stet run src/main.stet > printed
-diff -u expected printed
+for section in 'Fade the rim' 'Draw rays'; do
+  sed -n "/^## $section/"',/^```$/p' "$package/README.md" | sed '1,/^```stet/d; $d' > src/main.stet
+  sed -n 's|^ *Console.print.*  // ||p' src/main.stet > expected
+  test -s expected
+  stet run src/main.stet > printed
+  diff -u expected printed
+done
