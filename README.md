@@ -148,14 +148,14 @@ With 4 to 16 terms, preparing for rays takes about 5 ms, a draw about 250 ns, an
 
 Of lookups, whatever bytes they came from, and with or without a fade:
 
+- Swapping the light and the viewer gives exactly the same value.
 - A batch gives the same bits as single lookups.
-- Swapping the light and the viewer gives exactly the same value, alone or in a batch.
-- No value is negative, infinite or NaN, however many terms there are. It's black if either direction is below the surface.
-- Lookups don't allocate. The compiler checks that for this package's own build.
+- No value is negative, infinite or NaN. It's black if either direction is below the surface.
 
 Of fades:
 
-- A fade never brightens a lookup, and multiplies all three colors by the same factor. Past the start of the fade, that's the lower direction's cosine over the start's, and elsewhere it's 1. Working out the start's cosine from your angle is only tested.
+- A fade never brightens a lookup, and dims all three colors by the same factor.
+- A lookup is unchanged until the light or the viewer is past where the fade starts. From there, it follows the cosine of the lower one's zenith, down to black. That the fade starts at the angle that you gave is only tested.
 - An angle of 90 gives the very same material as `decode` does.
 - `decode_faded` refuses exactly these: bytes that `decode` refuses, and an angle that's outside 0 to 90 or NaN.
 
@@ -163,29 +163,29 @@ Of encoding:
 
 - Two tables that differ only in their unmeasured rows have the same encoding.
 - The bytes never exceed the budget, and always decode.
-- Each added term lowers the error after rounding. `errors[0]` is the error with no terms, `errors[n]` is that of the decoded bytes that a budget for n terms gives, and each is below the one before.
-- Leaving out any one kept term raises the error. The encoder checks that by real lookups for every proposal.
+- The reported error is that of the bytes, after rounding. `encoding.errors[0]` is the error with no terms, and `errors[n]` is the one that a budget for n terms gives.
+- Each added term lowers that error, and leaving out any one kept term raises it. The encoder checks both on every call, and drops a new term if either fails.
 - A larger budget never gives a larger error.
-- Room for a term is left unused only if the search for that term found none. The search makes at most six tries, and gives up only when all six fail to give a term that's worth keeping.
-- `encode` refuses exactly these: a budget under 134 bytes, a table with no measured row, and a measured row that's below the surface or has a value outside 0 to 1e28.
+- Room for a term is left unused only after six tries have failed to find one that's worth keeping.
+- `encode` refuses exactly these: a budget under 134 bytes, a table with no measured row, and a measured row that's below the surface or has a value that's outside 0 to 1e28 or NaN.
 
-`encode`, `decode`, `decode_faded` and both kinds of lookup always end, and no table, budget, bytes, fade angle or directions make them panic, short of running out of memory.
+Of rays, whatever the bytes, the fade, the directions and the numbers:
 
-No proof says that the tries are any good: a fit that only proposed useless terms would meet them all.
-
-The proofs stop at the package's own functions for reading the curves and measuring the error. That those follow the format and the formula above is only tested. They also assume Stet's libraries, and that parallel work gives a plain loop's result.
-
-### Of rays
-
-Whatever the bytes, the fade, the directions and the numbers:
-
-- A drawn ray is above the horizon. Its density is positive and finite, and has the same bits as the one that you get by asking.
+- A drawn ray is above the horizon. Its density is positive and finite, and has the same bits as `density` gives for that light.
 - Its weight is exactly the usual lookup, with any fade, times the cosine, over that density. It's finite and never negative.
-- There's no ray for a viewer below the surface, a material with no terms, or a number that's out of range or NaN.
-- An asked density is 0 if either direction is below the surface or there are no terms. Otherwise it's positive and finite, so it's positive wherever any color of the lookup isn't black.
-- Preparing, drawing and asking always end, and never panic, short of running out of memory. Drawing and asking change nothing, and the compiler checks for this package's own build that they don't allocate.
+- There's no ray for a viewer below the surface, a material with no terms, or a number that's outside 0 to 1 or NaN.
+- `density` is 0 if either direction is below the surface or there are no terms. Otherwise it's positive and finite, so it's never 0 for a light that the material reflects.
 
-No proof says that lights are drawn as often as their density says, or even that a draw ever gives a ray. So that no light is lost or invented is only tested.
+Encoding, decoding, looking up, making a `Sampler`, `draw` and `density` always end. They never panic, short of running out of memory or one of the mistakes in the next section. Lookups, `draw` and `density` change nothing in the material or the sampler, and the compiler checks for this package's own build that they don't allocate.
+
+**What the proofs don't say:**
+
+- That a decoded material looks like your table. How well the curves fit is only tested, and a lookup between the rows can be far off even when the error is tiny (see Limits).
+- That a lookup reads the curves as the format says, or that the error follows the formula above, over every measured row. Both are only tested.
+- That damaged bytes are refused. That's only tested.
+- That lights are drawn as often as their density says, or even that a draw ever gives a ray. So it's only tested that no light is lost or invented.
+
+The proofs assume that Stet's libraries are right, and that parallel work gives a plain loop's result.
 
 ## What's checked at run time
 
