@@ -36,3 +36,45 @@ README.md or NOTES.md names each of these gaps, and each could hurt a user.
 - Budgets up to a million bytes. The slowest encoding took 12 s, for 49 terms from 1,458,000 rows.
 - Fade angles at and just past both ends. The rays' noise stayed within NOTES.md's limits for 14 fade angles, with 161 viewers each.
 - The rays' means against a plain sum, for six encoded materials, three fades and five viewers. All were within 1%.
+
+## 2027-01-08, a second look, of 8bf0070
+
+Directions, grids, the floor and the budget are as above. The code hasn't changed, so the bug above is still open. README.md warns that a lookup between rows is a guess, and both bugs here are between rows. I count them since each breaks something that every row agrees on, with a tiny reported error.
+
+### Bug 1: a table that's the same everywhere has dark holes and glints, even with no rows on the horizon
+
+This is wider than the bug above, so a mend for the horizon alone would leave it.
+
+- **Input:** grids whose rows are all `[0.2, 0.2, 0.2]`. For 1% noise, multiply each value by `1 + 0.01 * (2 * rng.float() - 1)`, from `random.new(1)`. Go by the light's zenith, then the viewer's, then the azimuth, then the color.
+- **Right answer:** 0.2, to within the noise. Each lookup below is inside the measured angles, and one term holds the table exactly. A grid of step 5 to 80 does give that at the viewer (30.15, 180), with or without the noise.
+- **What it did,** in green:
+
+  | Grid | Rows | Light | Viewer | Lookup | `error()` |
+  |-|-:|-|-|-:|-:|
+  | Step 30 to 60 | 63 | (45, 0) | (25, 0) | **0.0011** | 0.00006 |
+  | Step 30 to 60 | 63 | (55, 0) | (55, 112) | **1.18** | 0.00006 |
+  | Step 10 to 80 | 1,539 | (30, 0) | (30.15, 180) | **0.112** | 0.0001 |
+  | Step 10 to 80, 1% noise | 1,539 | (30, 0) | (30.15, 180) | **0.0022** | 0.005 |
+
+The last two are a narrow dip beside the mirror direction, which is itself right. With no noise, every grid that I tried of step 7.5 or more dips somewhere to two thirds of 0.2, or less.
+
+### Bug 2: a gray table decodes in strong colors
+
+- **Input:** a grid of step 20 to 80, which has 250 rows. Each is `[b, b, b]`, where b is the blue of `pearl.reflectance(light, view)`. Look up the light (78, 0) and the viewer (73, 142).
+- **Right answer:** a gray, of about 0.108. No row has any color, and a shift in color is what the seller is showing to buyers. README.md's limits only speak of too bright and too dark.
+- **What it did:** it gave a bright green, `[0.052, 2.557, 0.168]`, with an error of 0.0014. In 512 bytes, the same table was gray at every angle that I tried.
+
+It's rare. Of 96 encodings of gray tables, of step 7.5 to 20, four had one color over 4 times another somewhere. All four were of step 15 or 20, and were worst with the light past 70.
+
+### For the owner to decide
+
+1. **Spinning a table can change its highlight 300-fold.** Take the demo's pearl on a grid of step 20 to 80. The light (70, 0) and the viewer (70, 180) give a green of 5.6, where the truth is 72. Add 45 to every azimuth in the table, keep its values, and the same lookup gives 1,640. The errors are 0.003 and 0.002. That's 23 times the truth, where README.md's worst between rows is 10 times, for finer grids. On a grid of step 10, spinning moved a lookup 7-fold, and on one of step 5 it made no difference.
+2. **A budget far over a kilobyte can take minutes,** if the table fits badly. A table of 54,900 rippled rows took 0.4 s for 1,024 bytes, 25 s for 16 KB and 111 s for 64 KB. The last step only took the error from 0.659 to 0.655. README.md's times stop at 16 terms.
+
+### What else I tried, and found nothing in
+
+- 800 tables of GGX, Beckmann, Phong, Blinn and retroreflecting lobes, with black or pure-colored bodies. Sharp retroreflectors fit badly, and the error says so. The rest had errors under 0.08, though a row on the flank of a very sharp highlight can be off 60-fold.
+- Tables looked up in the sharpest highlight, five rounds of decoding and encoding again, a six-angle instrument, and a million rows at one pair of angles.
+- Rays from 75 encodings of the pearl, in 134 to 2,048 bytes, with the viewer to 80. The noise was at most 0.32, and none reflected more light than it got, by the mean of its colors.
+- The times of preparing, drawing and densities for 15 materials, in units from 1e-26 to 1e25. All were within NOTES.md's limits.
+- The least and greatest Int as budgets, zeniths such as -90, 450 and 1e300, -0 as a height or a fade angle, draws at 0 and 1, and bytes that are doubled or lack a term's length.
