@@ -16,7 +16,7 @@
 10. A drawn ray's density has the same bits as the one that's asked for, and its weight is the usual lookup, with any fade, times the cosine of the light's zenith, over that density.
 11. No bytes that decode, and no directions or numbers, make preparing, drawing or asking crash, hang, or give a negative, infinite or NaN density or weight.
 12. A fade never brightens a lookup, and dims all three colors by the same factor.
-13. With no fade, or an angle of 90, every lookup, ray and density has the same bits as before there were fades.
+13. Bytes that were encoded before give the same lookups, rays and densities as before, bit for bit. A fade angle of 90 changes none of them.
 
 ## Other rules
 - A lookup is black if the light or the viewer is below the surface. The horizon itself counts as above.

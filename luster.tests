@@ -300,6 +300,11 @@ test "with no fade, lookups, rays and densities have the bits that they had befo
   expect fingerprint(decode_faded(bytes, 90.0)) == before
 }
 
+test "faded lookups, rays and densities keep their bits too" {
+  var rng = random.new(9)
+  expect fingerprint(decode_faded(rough_bytes(edit rng, 9), 60.0)) == 2_586_407_355
+}
+
 fn faded_flat(angle: F64) -> Material { decode_faded(container.wrap(flat()), angle) }
 
 // To within 0.01%, alone and in a batch.
