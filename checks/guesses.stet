@@ -1,12 +1,64 @@
 // Checks the lookups between a table's rows, which the reported error doesn't cover.
+// test/guesses.sh runs this.
 
 import luster { Direction, Material, Rgb, Row }
+import parallel
+import random
 import /demo/pearl
 
 data Wrong { what: Text }
 
 Wrong is Shown {
   fn text(self) -> Text { @what }
+}
+
+fn main() {
+  _ = parallel.filled_by(36, check_named_pearl)
+  _ = parallel.filled_by(120, check_drawn_pearl)
+}
+
+const budgets = [512, 1024, 2048]
+
+fn check_named_pearl(index: Int) {
+  (step, last) = [(5.0, 80.0), (10.0, 80.0), (15.0, 75.0)][index % 3]
+  grid = Grid { step, last, spin: [0.0, 45.0][index / 9 % 2] }
+  check_highlights(grid, [0.04, 0.08][index / 18], 0.0, budgets[index / 3 % 3])
+}
+
+fn check_drawn_pearl(seed: Int) {
+  var rng = random.new(seed)
+  step = 4.0 + 11.0 * rng.float()
+  last = step * ((60.0 + 30.0 * rng.float()) / step).floor()
+  grid = Grid { step, last, spin: 360.0 * rng.float() }
+  check_highlights(grid, 0.02 + 0.1 * rng.float(), [0.0, 0.02][seed % 2], budgets[seed % 3])
+}
+
+// Between two measured highlights, each color is from a quarter of the dimmer to four times the
+// brighter.
+fn check_highlights(grid: Grid, roughness: F64, noise: F64, budget: Int) {
+  rows = grid.rows((light, view) => pearl.with_roughness(roughness, light, view))
+  material = coded(with_noise(rows, noise, budget), budget)
+  zeniths = grid.steps_to(grid.last)
+  measured = zeniths.map(zenith => {
+    pearl.with_roughness(roughness, at(zenith, grid.spin), at(zenith, grid.spin + 180.0))
+  })
+
+  for i in 1..zeniths.size {
+    var zenith = zeniths[i - 1]
+    while zenith < zeniths[i] {
+      for c, value in material.reflectance(at(zenith, 0.0), at(zenith, 180.0)) {
+        (before, after) = (measured[i - 1][c], measured[i][c])
+        if not (min(before, after) / 4.0 <= value <= 4.0 * max(before, after)) {
+          fail Wrong {
+            what: "a pearl of roughness {roughness} on {grid}, in {budget} bytes, has {value} at "
+              + "{zenith} degrees, between {before} and {after}",
+          }
+        }
+      }
+
+      zenith += 0.25
+    }
+  }
 }
 
 fn at(zenith: F64, azimuth: F64) -> Direction { Direction.from_degrees(zenith, azimuth) }
@@ -30,8 +82,19 @@ fn Grid.rows(self, measure: fn(Direction, Direction) -> Rgb) -> List<Row> {
 
 // Both ends are included, so the last step may be short.
 fn Grid.steps_to(self, end: F64) -> List<F64> {
-  count = (end / @step).ceil().to_int() else panic("a step is positive")
+  count = (end / @step - 1e-9).ceil().to_int() else panic("a step is positive")
   List.filled_by(count + 1, i => min(F64(i) * @step, end))
+}
+
+// Each value is off by its own factor, of up to the share `noise`.
+fn with_noise(rows: [Row], noise: F64, seed: Int) -> List<Row> {
+  var rng = random.new(seed), noisy = copy rows
+  for edit row in noisy {
+    edit color = row.reflectance else continue
+    for edit value in color { value *= F32(1.0 + noise * (2.0 * rng.float() - 1.0)) }
+  }
+
+  noisy
 }
 
 fn coded(rows: [Row], budget: Int = 1024) -> Material {

@@ -9,14 +9,17 @@ const platelet_thickness = 430.0
 const refractive_index = 1.56
 const body_color = [0.56, 0.5, 0.47]
 
-// A sharp white highlight, over a wide glow that the nacre's layers color, over a matte body.
-pub fn reflectance(light: Direction, view: Direction) -> Rgb {
+pub fn reflectance(light: Direction, view: Direction) -> Rgb { with_roughness(0.04, light, view) }
+
+// A white highlight of this roughness, over a wide glow that the nacre's layers color, over a matte
+// body.
+pub fn with_roughness(roughness: F64, light: Direction, view: Direction) -> Rgb {
   if light.is_below_surface() or view.is_below_surface() { return [0.0; 3] }
   (x, y, z) = (F64(light.x + view.x), F64(light.y + view.y), F64(light.z + view.z))
   length = (x * x + y * y + z * z).sqrt()
   (facing, incidence) = (z / length, length / 2.0)
   (light_z, view_z) = (F64(light.z), F64(view.z))
-  highlight = fresnel(incidence) * lobe(0.04, facing, light_z, view_z)
+  highlight = fresnel(incidence) * lobe(roughness, facing, light_z, view_z)
   glow = 0.3 * lobe(0.35, facing, light_z, view_z)
   body = (1.0 - fresnel(light_z)) * (1.0 - fresnel(view_z)) / pi
 
