@@ -30,6 +30,7 @@
 - A larger budget never gives a larger error. The same rows in the same order give the same bytes, on any number of cores.
 - The encoder stops short of the budget once six tries in a row fail to give a term that's worth keeping.
 - A table that's black everywhere has no terms, and takes 8 bytes.
+- On the demo's pearl, on a grid of up to 15 degrees and in 512 bytes or more, a highlight between two measured ones is at least a quarter of the dimmer and at most four times the brighter, in each color. A row counts as a highlight if its halfway vector is within 0.075 degrees of the normal.
 - The fit gives up a little accuracy to keep each curve smooth, and each term from being far brighter than what was measured.
 - A light on the horizon has a positive density, since it counts as above. It would weigh nothing, so a draw that lands exactly there gives no ray.
 - A material whose terms are all black still gives rays, which weigh nothing. Only one with no terms never does.

@@ -5,8 +5,9 @@
 import math
 import random
 import ./cell { Cell }
+import ./highlights { Bracket, brackets_of }
 import ./log_scale
-import ./measurements { NoiseFloor }
+import ./measurements { NoiseFloor, Point }
 import ./moments { Moments, add_scaled, pair_product }
 import ./solver { Quadratic }
 import ./term {
@@ -44,12 +45,15 @@ data Member { term: Term, product: Grid, rounded: [u8; term_size] = [0; term_siz
 pub type Fit {
   members: List<Member>,
   residual: Grid,  // b - Ax for the sum of the members, so it's positive where they fall short.
+  brackets: List<(Size, Bracket)>,
 }
 
 // What to do with a curve's best knots. Rounding them at once lets each later curve make up for it.
 type Step = overshoot | round
 
-pub fn Fit.new() -> Fit { Fit { members: [], residual: empty_grid() } }
+pub fn Fit.new(points: [Point]) -> Fit {
+  Fit { members: [], residual: empty_grid(), brackets: brackets_of(points) }
+}
 
 pub fn Fit.term_count(self) -> Size { @members.size }
 
@@ -93,7 +97,12 @@ pub fn Fit.grow(
 // Returns the sums for the members as they are now. Their products and the residual then go with
 // those sums.
 fn Fit.weigh(edit self, cells: [Cell], noise_floor: NoiseFloor) -> Moments {
-  sums = moments.of(cells, @values(), noise_floor)
+  values = @values()
+  var sums = moments.of(cells, values, noise_floor)
+  if values is some(fitted) {
+    for (knot, bracket) in @brackets { sums.add_bracket(knot, bracket, fitted, noise_floor) }
+  }
+
   @residual = sums.target
   for edit member in @members {
     sums.multiply(member.term, edit member.product)

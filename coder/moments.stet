@@ -9,7 +9,8 @@
 import math
 import parallel
 import ./cell { Cell, Sums }
-import ./measurements { NoiseFloor }
+import ./highlights { Bracket }
+import ./measurements { NoiseFloor, parabola_at }
 import ./term {
   ColorCurve, Grid, Term, empty_grid, gloss_knots, spread_knots, color_knots, balance_knots,
 }
@@ -75,6 +76,26 @@ fn Moments.add(edit self, cell: Cell, sums: Sums, noise_floor: NoiseFloor) {
         target[at + 1] += sums.targets[i][k][1][channel]
       }
     }
+  }
+}
+
+// Pulls a fitted highlight that's outside its bracket back toward it, as hard as one row would. The
+// squared error at the fit stays that of the rows alone.
+pub fn Moments.add_bracket(
+  edit self,
+  knot: Size,
+  bracket: Bracket,
+  fitted: Grid,
+  noise_floor: NoiseFloor,
+) {
+  for channel in 0..3 {
+    at = channel * spread_knots + knot
+    value = fitted[balance_knots - 1][at]
+    nearest = max(F64(bracket.low[channel]), min(value, F64(bracket.high[channel])))
+    parabola = parabola_at(value, nearest, noise_floor)
+    @bands[balance_pairs - 1].diagonal[at] += parabola.weight
+    @target[balance_knots - 1][at] += parabola.target
+    @constant += (2.0 * parabola.target - parabola.weight * value) * value
   }
 }
 
