@@ -86,6 +86,10 @@ fn Grid.steps_to(self, end: F64) -> List<F64> {
   List.filled_by(count + 1, i => min(F64(i) * @step, end))
 }
 
+fn from_one_viewpoint(color: Rgb) -> List<Row> {
+  List.filled_by(86, z => Row { light: at(F64(z), 0.0), view: at(0.0, 0.0), reflectance: color })
+}
+
 // Each value is off by its own factor, of up to the share `noise`.
 fn with_noise(rows: [Row], noise: F64, seed: Int) -> List<Row> {
   var rng = random.new(seed), noisy = copy rows

@@ -7,3 +7,25 @@ test "the pearl's highlight doesn't go out between two rows" {
   material = coded(grid.rows(pearl.reflectance), budget)
   expect least <= F64(material.reflectance(at(zenith, 0.0), at(zenith, 180.0))[1]) <= most
 }
+
+test "a table that's 0.2 everywhere has no holes or glints" {
+  set_time_limit(120s)
+  (step, last, light, view) = each(
+    (5.0, 90.0, at(30.0, 0.0), at(89.0, 90.0)),
+    (15.0, 90.0, at(30.0, 0.0), at(87.0, 90.0)),
+    (10.0, 80.0, at(30.0, 0.0), at(30.15, 180.0)),
+    (30.0, 60.0, at(45.0, 0.0), at(25.0, 0.0)),
+    (30.0, 60.0, at(55.0, 0.0), at(55.0, 112.0)),
+  )
+  material = coded(Grid { step, last }.rows((_, _) => [0.2; 3]), each(134, 512, 1024))
+  for value in material.reflectance(light, view) { expect value.is_near(0.2, 0.002) }
+}
+
+test "a matte sample that's seen from one viewpoint has no glint" {
+  set_time_limit(120s)
+  color: Rgb = [0.3, 0.2, 0.1]
+  material = coded(from_one_viewpoint(color))
+  for c, value in material.reflectance(at(51.0, 0.0), at(17.0, 180.0)) {
+    expect value.is_near(color[c], 0.01 * color[c])
+  }
+}
