@@ -1,7 +1,7 @@
 // Checks the lookups between a table's rows, which the reported error doesn't cover.
 // test/guesses.sh runs this.
 
-import luster { Direction, Material, Rgb, Row }
+import luster { Direction, Material, NoiseFloor, Rgb, Row }
 import parallel
 import random
 import /demo/pearl
@@ -15,6 +15,7 @@ Wrong is Shown {
 fn main() {
   _ = parallel.filled_by(36, check_named_pearl)
   _ = parallel.filled_by(120, check_drawn_pearl)
+  _ = parallel.filled_by(600, check_one_color)
 }
 
 const budgets = [512, 1024, 2048]
@@ -61,6 +62,65 @@ fn check_highlights(grid: Grid, roughness: F64, noise: F64, budget: Int) {
   }
 }
 
+// Wherever the rows are, and whatever the budget, the floor and the units.
+fn check_one_color(seed: Int) {
+  var rng = random.new(seed)
+  unit = if seed % 2 == 0 { 1.0 } else { F64(10).pow(62.0 * rng.float() - 34.0) }
+  var color: Rgb = [0.0; 3]
+  for edit value in color {
+    if rng.below(10) > 0 { value = F32(unit * F64(10).pow(-4.0 * rng.float())) }
+  }
+
+  budget = [134, 134, 260, 512, 1024, Int.max_value()][rng.below(6)]
+  floor = [F32(0.01), 0.01, 1e-45, 3e38][rng.below(4)]
+  material = coded(drawn_rows(edit rng, color), budget, floor)
+  check_near("one-color table {seed}", material, color, 0.01)
+}
+
+// Rows of one color: on a grid, from one viewpoint, or at random angles.
+fn drawn_rows(edit rng: random.Rng, color: Rgb) -> List<Row> {
+  grids = [(5.0, 90.0), (15.0, 90.0), (10.0, 80.0), (15.0, 75.0), (20.0, 80.0), (30.0, 60.0)]
+  (step, last) = grids[rng.below(grids.size)]
+  match rng.below(4) {
+    0 => from_one_viewpoint(color)
+    1 => List.filled_by([1, 2, 7, 100][rng.below(4)], _ => {
+      (light, view) = drawn_pair(edit rng)
+      Row { light, view, reflectance: color }
+    })
+    else => Grid { step, last, spin: 45.0 * F64(rng.below(2)) }.rows((_, _) => color)
+  }
+}
+
+// Holes and glints can be tiny, so many of these are by the mirror direction or the horizon.
+fn drawn_pair(edit rng: random.Rng) -> (Direction, Direction) {
+  (zenith, close) = (90.0 * rng.float(), 10.0 * rng.float().powi(4))
+  view = match rng.below(4) {
+    0 => at((zenith - close).abs(), 180.0 - close * rng.float())
+    1 => at(90.0 - close, 180.0 * rng.float())
+    else => at(90.0 * rng.float(), 180.0 * rng.float())
+  }
+
+  (at(zenith, 0.0), view)
+}
+
+fn check_lookups(name: Str, material: Material, is_right: fn(Rgb) -> Bool) {
+  var rng = random.new(0)
+  for _ in 0..10_000 {
+    (light, view) = drawn_pair(edit rng)
+    found = material.reflectance(light, view)
+    if not is_right(found) {
+      fail Wrong { what: "{name} has {found}, with heights of {light.z} and {view.z}" }
+    }
+  }
+}
+
+// Every lookup has the color, to within a share of each of its parts.
+fn check_near(name: Str, material: Material, color: Rgb, share: F64) {
+  check_lookups("{name}, of {color},", material, found => {
+    [0, 1, 2].all(c => F64(found[c]).is_near(color[c], share * color[c]))
+  })
+}
+
 fn at(zenith: F64, azimuth: F64) -> Direction { Direction.from_degrees(zenith, azimuth) }
 
 // The light is at the azimuth `spin`, and the viewer goes half way around from there.
@@ -101,6 +161,6 @@ fn with_noise(rows: [Row], noise: F64, seed: Int) -> List<Row> {
   noisy
 }
 
-fn coded(rows: [Row], budget: Int = 1024) -> Material {
-  luster.decode(luster.encode(rows, budget).bytes)
+fn coded(rows: [Row], budget: Int = 1024, floor: NoiseFloor = 0.01) -> Material {
+  luster.decode(luster.encode(rows, budget, floor).bytes)
 }
