@@ -17,6 +17,7 @@
 11. No bytes that decode, and no directions or numbers, make preparing, drawing or asking crash, hang, or give a negative, infinite or NaN density or weight.
 12. A fade never brightens a lookup, and dims all three colors by the same factor.
 13. Bytes that were encoded before give the same lookups, rays and densities as before, bit for bit. A fade angle of 90 changes none of them.
+14. If all measured rows have one color, every unfaded lookup above the surface has one color, to within 1%.
 
 ## Other rules
 - A lookup is black if the light or the viewer is below the surface. The horizon itself counts as above.
@@ -29,6 +30,7 @@
 - Adding a term refits the earlier ones, so an encoding can't be cut down to a smaller budget. Encode it again.
 - A larger budget never gives a larger error. The same rows in the same order give the same bytes, on any number of cores.
 - The encoder stops short of the budget once six tries in a row fail to give a term that's worth keeping.
+- A table of one color decodes as that color, to within 1% in each of red, green and blue, at any budget, if those that aren't zero are within a factor of 10,000 of each other. It takes at most three terms.
 - A table that's black everywhere has no terms, and takes 8 bytes.
 - On the demo's pearl, on a grid of up to 15 degrees and in 512 bytes or more, a highlight between two measured ones is at least a quarter of the dimmer and at most four times the brighter, in each color. A row counts as a highlight if its halfway vector is within 0.075 degrees of the normal.
 - The fit gives up a little accuracy to keep each curve smooth, and each term from being far brighter than what was measured.

@@ -81,10 +81,19 @@ test "a table that fits badly still gets all its terms" {
   expect encode(rows, room_for(8)).term_count() == 8
 }
 
+// A table of one color has no curves to fit. One last bit is enough to have it fitted like any
+// other.
+fn as_is_or_nudged(rows: [Row]) -> List<Row> {
+  var color = rows[0].reflectance else panic("it's measured")
+  if each(true, false) { return copy rows }
+  color[0] = F32.from_bits(color[0].bits() - 1)
+  rows + [Row { ..rows[0], reflectance: color }]
+}
+
 test "a plain table leaves most of a huge budget unused" {
   set_time_limit(120s)
   rows = scattered_rows(1, 500).map(row => Row { ..row, reflectance: [0.3, 0.2, 0.0] })
-  encoding = encode(rows, Int.max_value())
+  encoding = encode(as_is_or_nudged(rows), Int.max_value())
   expect encoding.errors[1] < 0.001 and encoding.term_count() < 8
 }
 
@@ -141,7 +150,8 @@ test "the bytes of a black table give no ray, and no density" {
 test "a color that's zero everywhere doesn't black out the others" {
   (red, floor) = each((F32(1), F32(1e-10)), (F32(6e6), F32(0.01)), (F32(1e28), F32(1e-45)))
   rows = scattered_rows(1, 100).map(row => Row { ..row, reflectance: [red, red / 2.0, 0.0] })
-  expect plain_error(encode(rows, room_for(1), floor).bytes, rows, floor) < 0.001
+  bytes = encode(as_is_or_nudged(rows), room_for(1), floor).bytes
+  expect plain_error(bytes, rows, floor) < 0.001
 }
 
 test "unmeasured rows don't change a byte" {
@@ -164,7 +174,7 @@ test "a table with its lights and viewers swapped has the same bytes" {
 test "one measurement of any size sets the color everywhere" {
   size = each(F32(1e-20), 1.0, 1e28)
   row = Row { ..scattered_rows(1, 1)[0], reflectance: [size, size / 2.0, size / 4.0] }
-  bytes = encode([row], room_for(1), size / 100.0).bytes
+  bytes = encode(as_is_or_nudged([row]), room_for(1), size / 100.0).bytes
   elsewhere = scattered_rows(2, 100).map(other => Row { ..other, reflectance: row.reflectance })
   expect plain_error(bytes, [row], size / 100.0) < 0.01
   expect plain_error(bytes, elsewhere, size / 100.0) < 0.05
@@ -239,7 +249,7 @@ test "a term isn't kept for a gain that a lookup rounds away" {
     [F32(5), 6.0, 3.0],
   )
   (light, view) = (Direction.from_degrees(0.0, 0.0), Direction.from_degrees(45.0, 0.0))
-  rows = [Row { light, view, reflectance: color }]
+  rows = as_is_or_nudged([Row { light, view, reflectance: color }])
   encoding = encode(rows, room_for(4))
   expect encoding.term_count() >= 2
   expect_every_term_is_needed(encoding, rows)

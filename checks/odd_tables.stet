@@ -23,17 +23,17 @@ Wrong is Shown {
 }
 
 fn main() {
-  term_counts = parallel.filled_by(table_count, check_table)
+  term_counts = parallel.filled_by(table_count, check_table).filter_map(count => count)
 
   // An encoder that stopped early would pass all the other checks.
-  mean = F64(term_counts.sum()) / F64(table_count)
-  if mean < 2.5 {
+  mean = F64(term_counts.sum()) / F64(term_counts.size)
+  if mean < 3.0 {
     fail Wrong { what: "the tables only have {mean} terms on average" }
   }
 }
 
-// Returns the number of terms that were kept.
-fn check_table(seed: Int) -> Size {
+// Returns the number of terms that were kept, or none for a table of one color, which needs few.
+fn check_table(seed: Int) -> Size? {
   var rng = random.new(seed)
   rows = odd_rows(edit rng)
   floor = floors[rng.below(floors.size)]
@@ -56,7 +56,7 @@ fn check_table(seed: Int) -> Size {
     }
   }
 
-  encoding.term_count()
+  if rows.all(row => row.reflectance == rows[0].reflectance) { none } else { encoding.term_count() }
 }
 
 fn odd_rows(edit rng: random.Rng) -> List<Row> {

@@ -7,6 +7,8 @@ import random
 import ./cell { Cell }
 import ./highlights { Bracket, brackets_of }
 import ./log_scale
+import ./material { Rgb }
+import ./matte
 import ./measurements { NoiseFloor, Point }
 import ./moments { Moments, add_scaled, pair_product }
 import ./solver { Quadratic }
@@ -46,13 +48,19 @@ pub type Fit {
   members: List<Member>,
   residual: Grid,  // b - Ax for the sum of the members, so it's positive where they fall short.
   brackets: List<(Size, Bracket)>,
+  matte_color: Rgb?,  // If every point has this color, there are no curves to fit.
 }
 
 // What to do with a curve's best knots. Rounding them at once lets each later curve make up for it.
 type Step = overshoot | round
 
 pub fn Fit.new(points: [Point]) -> Fit {
-  Fit { members: [], residual: empty_grid(), brackets: brackets_of(points) }
+  Fit {
+    members: [],
+    residual: empty_grid(),
+    brackets: brackets_of(points),
+    matte_color: matte.color_of(points),
+  }
 }
 
 pub fn Fit.term_count(self) -> Size { @members.size }
@@ -67,8 +75,13 @@ pub fn Fit.grow(
   claim @term_count() == (old self).term_count() + 1
   claim result.size == @term_count() * term_size
 
-  var sums = @weigh(cells, noise_floor)
   var newest = Member { term: Term.filled(0.0), product: empty_grid() }
+  if @matte_color is some(color) {
+    @members.push(newest)
+    return matte.terms(color, @members.size)
+  }
+
+  var sums = @weigh(cells, noise_floor)
   costs = @costs(sums)
   newest.start(sums, edit @residual, costs, edit rng)
   @members.push(newest)

@@ -10,8 +10,12 @@
 import ./angles { Unit }
 
 pub const header_size = 2
-const zero_code = 255
+pub const zero_code: u8 = 255
 const ticks_per_octave = 2048.0
+
+// The top of the dimmest scale, and the least share of its top that the coarsest one reaches.
+pub const lowest_top = F64(-32).exp2()
+pub const least_share = F64(-31.75).exp2()
 
 // A decoded knot. Three of them multiply to at most 2^96, which leaves an F32 room for their sum.
 pub type Level = F32 where 0.0 <= it <= 4294967296.0
@@ -60,14 +64,14 @@ pub fn knot_of(rounded: [u8], index: Size) -> Level {
 
 // Rounds a curve. A fine step is accurate near the peak, and a coarse one reaches further below it,
 // so this tries a range of steps, and takes the one with the least weighted squared error.
-pub fn round(knots: [F64], weights: [F64], edit rounded: [u8]) {
+pub fn round(knots: [F64], weights: [F64], edit rounded: [u8], steps: [u8] = steps_to_try) {
   require weights.size == knots.size, rounded.size == header_size + knots.size
 
   octaves = knots.map(knot => knot.log2())
   peak = octaves.max() else 0.0
   top = u8((peak * 4.0 + 128.0).ceil().to_int_clamped(0, 255))
   var best = Scale { top, step: 255 }, least = F64.infinity()
-  for step in steps_to_try {
+  for step in steps {
     scale = Scale { top, step }
     var error = 0.0
     for i, knot in knots {
@@ -82,6 +86,16 @@ pub fn round(knots: [F64], weights: [F64], edit rounded: [u8]) {
   rounded[1] = best.step
   for i, octave in octaves { rounded[header_size + i] = best.code(octave) }
 }
+
+// Tries every step, for the least error in proportion to each knot, however dim.
+pub fn round_closely(knots: [F64], edit rounded: [u8]) {
+  require rounded.size == header_size + knots.size
+
+  weights = knots.map(knot => if knot > 0.0 { 1.0 / (knot * knot) } else { 0.0 })
+  round(knots, weights, edit rounded, every_step)
+}
+
+const every_step: List<u8> = List.filled_by(256, step => u8(step))
 
 // Each is about three quarters of the one before.
 const steps_to_try: List<u8> = [255, 191, 143, 107, 80, 60, 45, 33, 25, 18, 13, 9, 6, 4, 2, 1, 0]

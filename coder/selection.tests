@@ -1,8 +1,12 @@
 import ./angles { Position }
 
+// Two readings that differ in one last bit, so that they're fitted like any other table.
 fn straight_on(red: F32, green: F32, blue: F32) -> List<Point> {
   position = Position { gloss: 0.0, spread: 0.0, balance: 1.0 }
-  [Point { position, reflectance: [red, green, blue] }]
+  [blue, F32.from_bits(blue.bits() + 1)].map(last => Point {
+    position,
+    reflectance: [red, green, last],
+  })
 }
 
 // Counts the tries that a second term takes, with no limit on them.
@@ -20,7 +24,7 @@ fn tries_for_second_term(points: [Point]) -> Int {
   }
 }
 
-// One term fits a single point but for its rounding, so a second one takes luck. If a change to the
+// One term fits these points but for its rounding, so a second one takes luck. If a change to the
 // fit alters these counts, look for other colors that have them.
 test "a term that takes six tries is found" {
   points = straight_on(5.0, 5.0, 9.0)
