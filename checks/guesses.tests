@@ -29,3 +29,11 @@ test "a matte sample that's seen from one viewpoint has no glint" {
     expect value.is_near(color[c], 0.01 * color[c])
   }
 }
+
+test "a little noise doesn't put a speck beside the mirror direction" {
+  set_time_limit(120s)
+  rows = with_noise(Grid { step: 10.0, last: 80.0 }.rows((_, _) => [0.2; 3]), 0.01, 1)
+  for value in coded(rows).reflectance(at(30.0, 0.0), at(30.15, 180.0)) {
+    expect 0.18 <= value <= 0.22
+  }
+}
