@@ -16,6 +16,8 @@ fn main() {
   _ = parallel.filled_by(36, check_named_pearl)
   _ = parallel.filled_by(120, check_drawn_pearl)
   _ = parallel.filled_by(600, check_one_color)
+  _ = parallel.filled_by(27, check_named_noise)
+  _ = parallel.filled_by(200, check_drawn_noise)
 }
 
 const budgets = [512, 1024, 2048]
@@ -75,6 +77,21 @@ fn check_one_color(seed: Int) {
   floor = [F32(0.01), 0.01, 1e-45, 3e38][rng.below(4)]
   material = coded(drawn_rows(edit rng, color), budget, floor)
   check_near("one-color table {seed}", material, color, 0.01)
+}
+
+fn check_named_noise(seed: Int) {
+  (step, last) = [(5.0, 90.0), (10.0, 80.0), (15.0, 75.0)][seed % 3]
+  rows = with_noise(Grid { step, last }.rows((_, _) => [0.2; 3]), 0.01, seed)
+  check_near("noisy grid {seed}", coded(rows, [134, 512, 1024][seed / 3 % 3]), [0.2; 3], 0.1)
+}
+
+// The noise is from a last bit or two up to 1%.
+fn check_drawn_noise(seed: Int) {
+  var rng = random.new(seed), color: Rgb = [0.0; 3]
+  unit = [1.0, 1.0, 255.0, 65_535.0][seed % 4]
+  for edit value in color { value = F32(unit * (0.05 + 0.5 * rng.float())) }
+  rows = with_noise(drawn_rows(edit rng, color), [2e-7, 1e-4, 0.01, 0.01][rng.below(4)], seed)
+  check_near("noisy table {seed}", coded(rows, [134, 512, 1024, 2048][rng.below(4)]), color, 0.1)
 }
 
 // Rows of one color: on a grid, from one viewpoint, or at random angles.
