@@ -18,7 +18,7 @@ import ./term {
 }
 
 // Two light costs, as shares of the squared error, keep a term tame where the measurements leave it
-// free. The first is for a jump between neighboring knots. The second is for the term's brightness.
+// free. The first is for a jump between neighboring knots. The second is for its peaks' brightness.
 // Without it, peaks in two curves that no measurement sees together can multiply into a glint
 // that's hundreds of times too bright.
 const jump_cost = 0.001
@@ -236,8 +236,8 @@ simd fn Member.refit(edit self, moments: Moments, edit residual: Grid, costs: Co
     (p, r) => sums[p][r],
     (i, k) => pulls[i * balance_knots + k],
   )
-  gloss.shrink(weights.gloss, color_cost * squares(term.balance, weights.balance))
   gloss.smooth(term.gloss, gloss_knots, costs.jump)
+  gloss.trim_peaks(term.gloss, weights.gloss, color_cost * squares(term.balance, weights.balance))
   improve(edit term.gloss, gloss, step, edit @rounded[..color_start])
   gloss_squares = squares(term.gloss, weights.gloss)
 
@@ -246,14 +246,14 @@ simd fn Member.refit(edit self, moments: Moments, edit residual: Grid, costs: Co
     (r, p) => sums[p][r],
     (k, i) => pulls[i * balance_knots + k],
   )
-  balance.shrink(weights.balance, color_cost * gloss_squares)
   balance.smooth(term.balance, balance_knots, costs.jump)
+  balance.trim_peaks(term.balance, weights.balance, color_cost * gloss_squares)
   improve(edit term.balance, balance, step, edit @rounded[balance_start..])
 
   var color = Quadratic { matrix: moments.given_shape(term), target: along_color(term, residual) }
   shape_cost = costs.brightness * gloss_squares * squares(term.balance, weights.balance)
-  color.shrink(weights.color, shape_cost)
   color.smooth(term.color, spread_knots, costs.jump)
+  color.trim_peaks(term.color, weights.color, shape_cost)
   improve(edit term.color, color, step, edit @rounded[color_start..balance_start])
 
   moments.multiply(term, edit @product)

@@ -1,5 +1,6 @@
 // Finds the best nonnegative knots for one curve, while all other curves stay as they are.
 
+import math
 import ./moments { Band }
 
 // The squared error as a function of a curve's knots x:  x·(matrix x) - 2 target·x + a constant.
@@ -7,9 +8,19 @@ pub data Quadratic<n> { matrix: Band<n>, target: [F64; n] }
 
 pub fn Quadratic.zero() -> Quadratic<n> { Quadratic { matrix: Band<n>.zero(), target: [0.0; n] } }
 
-// Adds a cost for the weighted square of each knot.
-pub fn Quadratic.shrink(edit self, weights: [F64; n], strength: F64) {
-  for i, weight in weights { @matrix.diagonal[i] += strength * weight }
+// Adds a cost for the weighted square of how far a knot stands above the curve's mean, so call it
+// after the other costs. A knot below the mean pays nothing, or one that the measurements barely
+// touch would sink to 0.
+pub fn Quadratic.trim_peaks(edit self, curve: [F64; n], weights: [F64; n], strength: F64) {
+  total = math.sum_of_pairs(curve, weights, (knot, weight) => knot * weight.sqrt())
+  mean = total / F64(weights.count(weight => weight > 0.0))
+  for i, untrimmed in @minimize() {
+    scale = weights[i].sqrt()
+    if untrimmed * scale > mean {
+      @matrix.diagonal[i] += strength * weights[i]
+      @target[i] += strength * scale * mean
+    }
+  }
 }
 
 // Adds a cost for each relative jump between neighbors, so that a knot with no measurements near it

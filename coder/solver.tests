@@ -35,6 +35,18 @@ test "knots with no measurements follow their own run" {
   for i, knot in problem.minimize() { expect knot.is_near(expected[i], 1e-4) }
 }
 
+test "trimming lowers a peak, and leaves alone a dim knot that's barely measured" {
+  curve = [1.0, 0.5, 1.0, 9.5]
+  var problem = Quadratic<4>.zero()
+  for i, weight in [1.0, 1e-9, 1.0, 1.0] {
+    (problem.matrix.diagonal[i], problem.target[i]) = (weight, weight * curve[i])
+  }
+
+  // The mean is 3, and the peak is pulled there as hard as to its measurement.
+  problem.trim_peaks(curve, [0.25; 4], 4.0)
+  for i, knot in problem.minimize() { expect knot.is_near([1.0, 0.5, 1.0, 6.25][i], 1e-9) }
+}
+
 test "a curve that nothing determines is 0" {
   var problem = Quadratic<4>.zero()
   problem.smooth([each(0.0, 1.0); 4], 4, 1.0)
