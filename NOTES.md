@@ -31,9 +31,10 @@
 - A larger budget never gives a larger error. The same rows in the same order give the same bytes, on any number of cores.
 - The encoder stops short of the budget once six tries in a row fail to give a term that's worth keeping.
 - A table of one color decodes as that color, to within 1% in each of red, green and blue, at any budget, if those that aren't zero are within a factor of 10,000 of each other. It takes at most three terms.
+- With up to 1% of noise, a table of one color decodes as that color to within 10%.
 - A table that's black everywhere has no terms, and takes 8 bytes.
 - On the demo's pearl, on a grid of up to 15 degrees and in 512 bytes or more, a highlight between two measured ones is at least a quarter of the dimmer and at most four times the brighter, in each color. A row counts as a highlight if its halfway vector is within 0.075 degrees of the normal.
-- The fit gives up a little accuracy to keep each curve smooth, and each term from being far brighter than what was measured.
+- The fit gives up a little accuracy to keep each curve smooth, the more so the less the table varies, and each term from being far brighter than what was measured.
 - A light on the horizon has a positive density, since it counts as above. It would weigh nothing, so a draw that lands exactly there gives no ray.
 - A material whose terms are all black still gives rays, which weigh nothing. Only one with no terms never does.
 - For eight terms, preparing for rays takes at most 20 ms and keeps at most 64 KB. A draw or a density takes at most as long as ten single lookups. A program that only decodes and looks up pays nothing for rays.

@@ -267,7 +267,8 @@ test "a term isn't kept for a gain that a lookup rounds away" {
 }
 
 test "terms that only fit the noise in a table are each needed too" {
-  noise = each(1e-6, 0.5)
+  // The faintest noise is far finer than a term is rounded, so it takes luck to gain anything.
+  (noise, least_count) = each((1e-6, 1), (1e-3, 2), (0.5, 2))
   var rng = random.new(1), rows = scattered_rows(3, 100)
   for edit row in rows {
     var color: Rgb = [0.3; 3]
@@ -276,7 +277,7 @@ test "terms that only fit the noise in a table are each needed too" {
   }
 
   encoding = encode(rows, room_for(4))
-  expect encoding.term_count() >= 2
+  expect encoding.term_count() >= least_count
   expect_every_term_is_needed(encoding, rows)
 }
 

@@ -9,7 +9,7 @@ import ./highlights { Bracket, brackets_of }
 import ./log_scale
 import ./material { Rgb }
 import ./matte
-import ./measurements { NoiseFloor, Point }
+import ./measurements { NoiseFloor, Point, variation_of }
 import ./moments { Moments, add_scaled, pair_product }
 import ./solver { Quadratic }
 import ./term {
@@ -24,7 +24,14 @@ import ./term {
 const jump_cost = 0.001
 const brightness_cost = 0.2
 
-data Costs { jump: F64, brightness: F64 }
+data Costs {
+  jump: F64,
+  brightness: F64,
+
+  // A further cost for jumps, which a term pays in full if it's as bright as the table. It matters
+  // in a table that hardly varies, where it keeps the curves from chasing the noise.
+  stiffness: F64,
+}
 
 // A sweep refits every term once. With many terms, each new one disturbs the others less.
 fn sweeps_for(term_count: Size) -> Int { (320 / term_count).clamp(4, 30) }
@@ -49,17 +56,19 @@ pub type Fit {
   residual: Grid,  // b - Ax for the sum of the members, so it's positive where they fall short.
   brackets: List<(Size, Bracket)>,
   matte_color: Rgb?,  // If every point has this color, there are no curves to fit.
+  variation: F64,     // The squared error of the one color that's closest to every point.
 }
 
 // What to do with a curve's best knots. Rounding them at once lets each later curve make up for it.
 type Step = overshoot | round
 
-pub fn Fit.new(points: [Point]) -> Fit {
+pub fn Fit.new(points: [Point], noise_floor: NoiseFloor) -> Fit {
   Fit {
     members: [],
     residual: empty_grid(),
     brackets: brackets_of(points),
     matte_color: matte.color_of(points),
+    variation: variation_of(points, noise_floor),
   }
 }
 
@@ -83,12 +92,13 @@ pub fn Fit.grow(
 
   var sums = @weigh(cells, noise_floor)
   costs = @costs(sums)
-  newest.start(sums, edit @residual, costs, edit rng)
+  newest.start(seed(sums, @members.is_empty(), edit rng), sums, edit @residual, costs)
   @members.push(newest)
   var sweeps_on_trust = 1
   for sweeps_left in reverse 0..sweeps_for(@members.size) {
     for edit member in @members {
-      if member.term.peak() == 0.0 { member.start(sums, edit @residual, costs, edit rng) }
+      if member.term.peak() != 0.0 { continue }
+      member.start(seed(sums, false, edit rng), sums, edit @residual, costs)
     }
 
     @sweep(sums, :overshoot)
@@ -155,6 +165,9 @@ fn Fit.costs(self, moments: Moments) -> Costs {
   Costs {
     jump: jump_cost * share * min(error, 0.03 * moments.signal),
     brightness: brightness_cost * share * error,
+
+    // If the curves explain none of the variation, a jump costs as much as a miss of one value.
+    stiffness: min(error / @variation, 1.0) * moments.signal / moments.value_count,
   }
 }
 
@@ -178,28 +191,24 @@ simd fn along_color(term: Term, grid: Grid) -> [F64; color_knots] {
 }
 
 // Gives the member a new term. That has to stay faint until it has learned to avoid the dark
-// points, which weigh the most. So it pays nothing for jumps yet, or they would flatten it before
-// it could.
-fn Member.start(
-  edit self,
-  moments: Moments,
-  edit residual: Grid,
-  costs: Costs,
-  edit rng: random.Rng,
-) {
-  @term = seed(moments, edit rng)
+// points, which weigh the most. So it pays only the stiffness for its jumps yet, or they would
+// flatten it before it could.
+fn Member.start(edit self, seed: Term, moments: Moments, edit residual: Grid, costs: Costs) {
+  @term = seed
   for _ in 0..seed_refits {
     @refit(moments, edit residual, Costs { ..costs, jump: 0.0 }, :overshoot)
   }
 }
 
-// A new term starts with a bump in each color, and its other curves then find where that helps.
-fn seed(moments: Moments, edit rng: random.Rng) -> Term {
+// A new term starts with a bump in each color, and its other curves then find where that helps. The
+// first starts level, since its other curves might cancel a bump only at the rows, and leave it
+// showing between them.
+fn seed(moments: Moments, is_first: Bool, edit rng: random.Rng) -> Term {
   var color = [0.0; color_knots]
   for channel in 0..3 {
     (center, height) = (rng.float() * F64(spread_knots), rng.float().powi(2))
     for j, edit knot in color.chunk(channel, spread_knots) {
-      knot = height / (1.0 + ((F64(j) - center) / 3.0).powi(2))
+      knot = if is_first { height } else { height / (1.0 + ((F64(j) - center) / 3.0).powi(2)) }
     }
   }
 
@@ -226,6 +235,7 @@ simd fn Member.refit(edit self, moments: Moments, edit residual: Grid, costs: Co
   for at, row in @product { add_scaled(edit residual[at], row, 1.0) }
   edit term = @term
   term.even_out()
+  jump_strength = costs.jump + costs.stiffness * min(term.peak() / moments.brightest(), 1.0).powi(2)
   sums = moments.given_color(term.color)
   pulls = residual.map(row => math.dot(row, term.color))
   weights = moments.brightness_weights()
@@ -236,7 +246,7 @@ simd fn Member.refit(edit self, moments: Moments, edit residual: Grid, costs: Co
     (p, r) => sums[p][r],
     (i, k) => pulls[i * balance_knots + k],
   )
-  gloss.smooth(term.gloss, gloss_knots, costs.jump)
+  gloss.smooth(term.gloss, gloss_knots, jump_strength)
   gloss.trim_peaks(term.gloss, weights.gloss, color_cost * squares(term.balance, weights.balance))
   improve(edit term.gloss, gloss, step, edit @rounded[..color_start])
   gloss_squares = squares(term.gloss, weights.gloss)
@@ -246,13 +256,13 @@ simd fn Member.refit(edit self, moments: Moments, edit residual: Grid, costs: Co
     (r, p) => sums[p][r],
     (k, i) => pulls[i * balance_knots + k],
   )
-  balance.smooth(term.balance, balance_knots, costs.jump)
+  balance.smooth(term.balance, balance_knots, jump_strength)
   balance.trim_peaks(term.balance, weights.balance, color_cost * gloss_squares)
   improve(edit term.balance, balance, step, edit @rounded[balance_start..])
 
   var color = Quadratic { matrix: moments.given_shape(term), target: along_color(term, residual) }
   shape_cost = costs.brightness * gloss_squares * squares(term.balance, weights.balance)
-  color.smooth(term.color, spread_knots, costs.jump)
+  color.smooth(term.color, spread_knots, jump_strength)
   color.trim_peaks(term.color, weights.color, shape_cost)
   improve(edit term.color, color, step, edit @rounded[color_start..balance_start])
 

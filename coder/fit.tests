@@ -19,7 +19,7 @@ fn two_products() -> List<Point> {
 test "two terms fit a sum of two products, and the fit knows its error after rounding" {
   points = two_products()
   cells = cells_of(points)
-  var fit = Fit(points), rng = random.new(0), errors = List<F64>()
+  var fit = Fit(points, 0.01), rng = random.new(0), errors = List<F64>()
   for count in 1..=2 {
     terms = fit.grow(cells, 0.01, edit rng)
     error = error_of(from_terms(terms), points, 0.01)
@@ -35,6 +35,6 @@ test "two terms fit a sum of two products, and the fit knows its error after rou
 test "the term that's proposed for a black table is black" {
   points = two_products().map(point => Point { ..point, reflectance: [0.0; 3] })
   cells = cells_of(points)
-  var fit = Fit(points), rng = random.new(0)
+  var fit = Fit(points, 0.01), rng = random.new(0)
   expect error_of(from_terms(fit.grow(cells, 0.01, edit rng)), points, 0.01) == 0.0
 }

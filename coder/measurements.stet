@@ -95,3 +95,15 @@ simd fn squared_error(material: Material, points: [Point], noise_floor: NoiseFlo
 
   math.sum_of(pairs, ((decoded, measured)) => miss_of(decoded, measured, noise_floor).powi(2))
 }
+
+// Returns the sum of the squared misses of the one color that comes closest to all the points.
+pub fn variation_of(points: [Point], noise_floor: NoiseFloor) -> F64 {
+  parallel.filled_by(3, channel => variation_in(channel, points, noise_floor)).sum()
+}
+
+simd fn variation_in(channel: Int, points: [Point], noise_floor: NoiseFloor) -> F64 {
+  var logs = points.map(point => F64(point.reflectance[channel]))
+  for edit log in logs { log = (log / F64(noise_floor)).log1p() }
+  mean = logs.sum() / F64(logs.size)
+  math.sum_of(logs, log => (log - mean).powi(2))
+}

@@ -33,6 +33,12 @@ test "the error of black, worked by hand, over several batches" {
   expect error_of(from_terms([]), points, 1.0).is_near(F64(2).ln() * (5.0 / 3.0).sqrt(), 1e-12)
 }
 
+test "the variation of a table, worked by hand" {
+  // With a floor of 1, the closest color is off by factors of 1, 2 and 4 in each row.
+  points = rearrange([row(0.0, [5.0, 0.0, 15.0]), row(30.0, [5.0, 3.0, 0.0])])
+  expect variation_of(points, 1.0).is_near(2.0 * 5.0 * F64(2).ln().powi(2), 1e-12)
+}
+
 test "the largest and smallest misses keep their digits" {
   (bright, faint) = (F32.max_value(), F32(1e-45))
   widest = F64(bright).ln() - F64(faint).ln()

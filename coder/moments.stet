@@ -30,7 +30,8 @@ pub type Moments {
   pub readonly target: Grid,  // b
   pub readonly constant: F64 = 0.0,
 
-  // About how many of the measured values stand above the noise floor.
+  // How many values were measured, and about how many of them stand above the noise floor.
+  pub readonly value_count: F64 = 0.0,
   pub readonly signal: F64 = 0.0,
 
   // The brightest measurement between each knot of each curve and the next, plus the noise floor.
@@ -54,6 +55,7 @@ pub fn of(cells: [Cell], fitted: Grid?, noise_floor: NoiseFloor) -> Moments {
 fn Moments.add(edit self, cell: Cell, sums: Sums, noise_floor: NoiseFloor) {
   for channel in 0..3 {
     @constant += sums.constant[channel]
+    @value_count += F64(cell.point_count())
     @signal += sums.signal[channel]
     at = channel * spread_knots + cell.spread
     size = F64(cell.brightest[channel]) + F64(noise_floor)

@@ -75,7 +75,7 @@ pub spec fn search_ends_at(term_count: Int, points: [Point], noise_floor: NoiseF
 
 fn first_stage(points: [Point], noise_floor: NoiseFloor) -> Stage {
   error = error_of(from_terms([]), points, noise_floor)
-  Stage { fit: Fit(points), rng: random.new(0), terms: [], error }
+  Stage { fit: Fit(points, noise_floor), rng: random.new(0), terms: [], error }
 }
 
 // A proposal can fail by bad luck in its seed, so it takes this many in a row to stop.
