@@ -138,6 +138,8 @@ fn check_near(name: Str, material: Material, color: Rgb, share: F64) {
   })
 }
 
+fn is_gray(rgb: Rgb) -> Bool { rgb.all(value => rgb.all(other => value <= 1.01 * other)) }
+
 fn at(zenith: F64, azimuth: F64) -> Direction { Direction.from_degrees(zenith, azimuth) }
 
 // The light is at the azimuth `spin`, and the viewer goes half way around from there.
