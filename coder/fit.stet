@@ -5,7 +5,7 @@
 import math
 import random
 import ./cell { Cell }
-import ./highlights { Bracket, brackets_of }
+import ./highlights { Bracket, SpreadKnot, brackets_of }
 import ./log_scale
 import ./material { Rgb }
 import ./matte
@@ -54,7 +54,7 @@ data Member { term: Term, product: Grid, rounded: [u8; term_size] = [0; term_siz
 pub type Fit {
   members: List<Member>,
   residual: Grid,  // b - Ax for the sum of the members, so it's positive where they fall short.
-  brackets: List<(Size, Bracket)>,
+  brackets: List<(SpreadKnot, Bracket)>,
   matte_color: Rgb?,  // If every point has this color, there are no curves to fit.
   variation: F64,     // The squared error of the one color that's closest to every point.
 }
@@ -297,6 +297,8 @@ inline fn given_curve<n>(
 }
 
 fn improve<n>(edit curve: [F64; n], problem: Quadratic<n>, step: Step, edit rounded: [u8]) {
+  require rounded.size == log_scale.header_size + n
+
   best = problem.minimize()
   match step {
     // Similar terms hand work to each other slowly, and going past the best knots speeds that up.

@@ -9,6 +9,8 @@ import ./material { Rgb }
 import ./measurements { Point }
 import ./term { gloss_knots, spread_knots }
 
+pub type SpreadKnot = Int where 0 <= it < spread_knots
+
 // The dimmest and the brightest value of each color, among some highlights.
 pub data Bracket { low: Rgb, high: Rgb }
 
@@ -20,7 +22,7 @@ fn Bracket.widen(edit self, other: Bracket) {
 
 // Returns each spread knot that has a measured highlight on both sides, with the bracket of the
 // nearest ones.
-pub fn brackets_of(points: [Point]) -> List<(Size, Bracket)> {
+pub fn brackets_of(points: [Point]) -> List<(SpreadKnot, Bracket)> {
   // The highlights between each knot and the next.
   var stretches = List<Bracket?>.filled(spread_knots, none)
   for point in points {
@@ -31,7 +33,7 @@ pub fn brackets_of(points: [Point]) -> List<(Size, Bracket)> {
     stretches[knot] = bracket
   }
 
-  var brackets = List<(Size, Bracket)>()
+  var brackets = List<(SpreadKnot, Bracket)>()
   for knot in 0..spread_knots {
     var bracket = stretches[..knot].filter_map(stretch => stretch).last() else continue
     bracket.widen(stretches[knot..].filter_map(stretch => stretch).first() else continue)

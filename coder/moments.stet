@@ -9,7 +9,7 @@
 import math
 import parallel
 import ./cell { Cell, Sums }
-import ./highlights { Bracket }
+import ./highlights { Bracket, SpreadKnot }
 import ./measurements { NoiseFloor, parabola_at }
 import ./term {
   ColorCurve, Grid, Term, empty_grid, gloss_knots, spread_knots, color_knots, balance_knots,
@@ -85,7 +85,7 @@ fn Moments.add(edit self, cell: Cell, sums: Sums, noise_floor: NoiseFloor) {
 // squared error at the fit stays that of the rows alone.
 pub fn Moments.add_bracket(
   edit self,
-  knot: Size,
+  knot: SpreadKnot,
   bracket: Bracket,
   fitted: Grid,
   noise_floor: NoiseFloor,
