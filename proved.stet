@@ -122,6 +122,24 @@ pub proof fn a_larger_budget_is_never_worse(
   }
 }
 
+spec fn is_gray(rgb: Rgb) -> Bool { rgb[0] == rgb[1] and rgb[1] == rgb[2] }
+
+pub proof fn a_gray_table_is_gray_everywhere(
+  rows: [Row],
+  budget: Int,
+  noise_floor: NoiseFloor,
+  light: Direction,
+  view: Direction,
+) {
+  require every row in rows {
+    if row.reflectance is some(measured) { is_gray(measured) }
+  }
+
+  claim if encode(rows, budget, noise_floor) returns encoding {
+    is_gray(decode(encoding.bytes).reflectance(light, view))
+  }
+}
+
 // No light is out of the rays' reach, in any color, however faint.
 pub proof fn whatever_shines_has_a_density(material: Material, light: Direction, view: Direction) {
   claim if material.reflectance(light, view).any(value => value != 0.0) {

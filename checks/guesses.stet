@@ -18,6 +18,8 @@ fn main() {
   _ = parallel.filled_by(600, check_one_color)
   _ = parallel.filled_by(27, check_named_noise)
   _ = parallel.filled_by(200, check_drawn_noise)
+  _ = parallel.filled_by(9, check_named_gray)
+  _ = parallel.filled_by(90, check_drawn_gray)
 }
 
 const budgets = [512, 1024, 2048]
@@ -92,6 +94,35 @@ fn check_drawn_noise(seed: Int) {
   for edit value in color { value = F32(unit * (0.05 + 0.5 * rng.float())) }
   rows = with_noise(drawn_rows(edit rng, color), [2e-7, 1e-4, 0.01, 0.01][rng.below(4)], seed)
   check_near("noisy table {seed}", coded(rows, [134, 512, 1024, 2048][rng.below(4)]), color, 0.1)
+}
+
+fn check_named_gray(index: Int) {
+  (step, last) = [(15.0, 75.0), (20.0, 80.0), (30.0, 60.0)][index % 3]
+  rows = Grid { step, last }.rows((light, view) => [pearl.reflectance(light, view)[2]; 3])
+  check_gray("gray grid {index}", rows, budgets[index / 3])
+}
+
+// The pearl in one of its colors, with noise and a few zeros.
+fn check_drawn_gray(seed: Int) {
+  var rng = random.new(seed)
+  var rows = drawn_rows(edit rng, [1.0; 3])
+  (roughness, noise) = (0.02 + 0.1 * rng.float(), [0.0, 0.1][seed % 2])
+  for edit row in rows {
+    value = pearl.with_roughness(roughness, row.light, row.view)[seed % 3]
+    share = if rng.float() < 0.1 * noise { 0.0 } else { 1.0 + noise * rng.float() }
+    row.reflectance = [F32(share * value); 3]
+  }
+
+  check_gray("gray table {seed}", rows, [134, 512, 1024, 2048][rng.below(4)])
+}
+
+// Black would be gray too, so the table has to be fitted as well.
+fn check_gray(name: Str, rows: [Row], budget: Int) {
+  encoding = luster.encode(rows, budget)
+  check_lookups(name, luster.decode(encoding.bytes), is_gray)
+  if not (encoding.error() <= 0.25 * encoding.errors[0]) {
+    fail Wrong { what: "{name} has the errors {encoding.errors}" }
+  }
 }
 
 // Rows of one color: on a grid, from one viewpoint, or at random angles.
