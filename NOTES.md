@@ -18,6 +18,7 @@
 12. A fade never brightens a lookup, and dims all three colors by the same factor.
 13. Bytes that were encoded before give the same lookups, rays and densities as before, bit for bit. A fade angle of 90 changes none of them.
 14. If all measured rows have one color, every unfaded lookup above the surface has one color, to within 1%.
+15. If all measured rows are gray, each lookup's three colors are within 1% of each other.
 
 ## Other rules
 - A lookup is black if the light or the viewer is below the surface. The horizon itself counts as above.

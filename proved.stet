@@ -3,7 +3,7 @@
 import ./luster { Direction, Material, NoiseFloor, Rgb, Row, Sampler, decode, decode_faded, encode }
 import ./coder/container
 import ./coder/fade { Fade }
-import ./coder/material { from_terms }
+import ./coder/material { from_terms, is_gray }
 import ./coder/measurements { error_of, rearrange }
 import ./coder/selection { needs_every_term }
 
@@ -121,8 +121,6 @@ pub proof fn a_larger_budget_is_never_worse(
     }
   }
 }
-
-spec fn is_gray(rgb: Rgb) -> Bool { rgb[0] == rgb[1] and rgb[1] == rgb[2] }
 
 pub proof fn a_gray_table_is_gray_everywhere(
   rows: [Row],

@@ -9,7 +9,7 @@ import ./highlights { Bracket, SpreadKnot, brackets_of }
 import ./log_scale
 import ./material { Rgb }
 import ./matte
-import ./measurements { NoiseFloor, Point, variation_of }
+import ./measurements { NoiseFloor, Point, are_gray, variation_of }
 import ./moments { Moments, add_scaled, pair_product }
 import ./solver { Quadratic }
 import ./term {
@@ -57,6 +57,7 @@ pub type Fit {
   brackets: List<(SpreadKnot, Bracket)>,
   matte_color: Rgb?,  // If every point has this color, there are no curves to fit.
   variation: F64,     // The squared error of the one color that's closest to every point.
+  is_gray: Bool,
 }
 
 // What to do with a curve's best knots. Rounding them at once lets each later curve make up for it.
@@ -69,6 +70,7 @@ pub fn Fit.new(points: [Point], noise_floor: NoiseFloor) -> Fit {
     brackets: brackets_of(points),
     matte_color: matte.color_of(points),
     variation: variation_of(points, noise_floor),
+    is_gray: are_gray(points),
   }
 }
 
@@ -92,13 +94,13 @@ pub fn Fit.grow(
 
   var sums = @weigh(cells, noise_floor)
   costs = @costs(sums)
-  newest.start(seed(sums, @members.is_empty(), edit rng), sums, edit @residual, costs)
+  newest.start(seed(sums, @members.is_empty(), @is_gray, edit rng), sums, edit @residual, costs)
   @members.push(newest)
   var sweeps_on_trust = 1
   for sweeps_left in reverse 0..sweeps_for(@members.size) {
     for edit member in @members {
       if member.term.peak() != 0.0 { continue }
-      member.start(seed(sums, false, edit rng), sums, edit @residual, costs)
+      member.start(seed(sums, false, @is_gray, edit rng), sums, edit @residual, costs)
     }
 
     @sweep(sums, :overshoot)
@@ -203,13 +205,18 @@ fn Member.start(edit self, seed: Term, moments: Moments, edit residual: Grid, co
 // A new term starts with a bump in each color, and its other curves then find where that helps. The
 // first starts level, since its other curves might cancel a bump only at the rows, and leave it
 // showing between them.
-fn seed(moments: Moments, is_first: Bool, edit rng: random.Rng) -> Term {
+fn seed(moments: Moments, is_first: Bool, is_gray: Bool, edit rng: random.Rng) -> Term {
   var color = [0.0; color_knots]
   for channel in 0..3 {
     (center, height) = (rng.float() * F64(spread_knots), rng.float().powi(2))
     for j, edit knot in color.chunk(channel, spread_knots) {
       knot = if is_first { height } else { height / (1.0 + ((F64(j) - center) / 3.0).powi(2)) }
     }
+  }
+
+  // Every later step treats the three colors alike, so in a gray table a gray seed stays gray.
+  if is_gray {
+    for j in spread_knots..color_knots { color[j] = color[j - spread_knots] }
   }
 
   // The gloss is fitted first, so it finds its own dark stretches.

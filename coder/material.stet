@@ -13,6 +13,8 @@ pub type Rgb = [F32; 3]
 // No color is negative, infinite or NaN.
 spec fn is_drawable(rgb: Rgb) -> Bool { rgb.all(value => 0.0 <= value < F32.infinity()) }
 
+pub spec fn is_gray(rgb: Rgb) -> Bool { rgb[0] == rgb[1] and rgb[1] == rgb[2] }
+
 const lanes = 8
 
 // Why no number of terms can overflow: a term is at most max_blend cubed, which is less than half
@@ -53,6 +55,29 @@ pub fn from_terms(terms: [u8], fade: Fade = Fade {}) -> Material {
 }
 
 pub fn Material.has_terms(self) -> Bool { not @blocks.is_empty() }
+
+// Whether each term has the same curve for red, green and blue.
+internal fn Material.is_colorless(self) -> Bool {
+  claim result == every block in @blocks { block.has_one_color_curve() }
+  claim never panics
+  claim terminates
+
+  for block in @blocks {
+    for i in 0..2 * spread_knots {
+      for k in 0..lanes {
+        if block.color[i][k].bits() != block.color[i + spread_knots][k].bits() { return false }
+      }
+    }
+  }
+
+  true
+}
+
+spec fn Block.has_one_color_curve(self) -> Bool {
+  every i in 0..2 * spread_knots {
+    every k in 0..lanes { identical(@color[i][k], @color[i + spread_knots][k]) }
+  }
+}
 
 // Returns the reflectance for a light and a viewer, without the cosine of the light's angle. It's
 // black if either is below the surface.
@@ -137,12 +162,27 @@ pub inline fn each_value(
 inline fn Material.value_at(self, gloss: Spot, spread: Spot, balance: Spot) -> Rgb {
   claim is_drawable(result)
   claim if not @has_terms() { result == [0.0; 3] }
+  claim if @is_colorless() and spread.knot <= spread_knots - 2 { is_gray(result) }
 
   var red = [F32(0); lanes], green = [F32(0); lanes], blue = [F32(0); lanes]
   for block in @blocks {
+    invariant if @is_colorless() and spread.knot <= spread_knots - 2 {
+      every k in 0..lanes { identical(red[k], green[k]) and identical(red[k], blue[k]) }
+    }
+
     var shape = [F32(0); lanes]
     for k in 0..lanes {
       shape[k] = blend(block.gloss, gloss, k) * blend(block.balance, balance, k)
+    }
+
+    prove if @is_colorless() and spread.knot <= spread_knots - 2 {
+      every k in 0..lanes {
+        identical(blend(block.color, spread, k), blend(block.color[spread_knots..], spread, k))
+          and identical(
+            blend(block.color, spread, k),
+            blend(block.color[2 * spread_knots..], spread, k),
+          )
+      }
     }
 
     add_color(edit red, shape, block.color, spread)
@@ -159,6 +199,11 @@ inline fn add_color(edit sums: [F32; lanes], shape: [F32; lanes], color: [Knot],
   }
 
   claim every i in 0..lanes { 0.0 <= sums[i] <= max_sum }
+  claim if Int(spread.knot) + 1 < color.size {
+    every i in 0..lanes {
+      identical(sums[i], (old sums)[i] + shape[i] * blend(color, spread, i))
+    }
+  }
 
   for k in 0..lanes {
     invariant every i in 0..lanes { 0.0 <= sums[i] <= max_sum }

@@ -46,6 +46,10 @@ pub fn point_of(row: Row) -> Point? {
   Point { reflectance: try row.reflectance, position: position_of(row.light, row.view) }
 }
 
+pub fn are_gray(points: [Point]) -> Bool {
+  points.all(point => point.reflectance[0] == point.reflectance[1] == point.reflectance[2])
+}
+
 // The size of ln((decoded + noise_floor) / (measured + noise_floor)). Written this way, it keeps
 // its digits when the values are far below the floor, and when either is far below the other.
 pub inline fn miss_of(decoded: F64, measured: F64, noise_floor: NoiseFloor) -> F64 {

@@ -5,7 +5,7 @@ import random
 import ./cell { Cell, cells_of }
 import ./fit { Fit }
 import ./material { from_terms }
-import ./measurements { NoiseFloor, Point, error_of }
+import ./measurements { NoiseFloor, Point, are_gray, error_of }
 import ./term { term_size }
 
 // `errors[n]` is the error that there was with n terms.
@@ -23,6 +23,7 @@ pub fn select(points: [Point], max_terms: Int, noise_floor: NoiseFloor) -> Selec
   )
 
   claim needs_every_term(result.terms, points, noise_floor)
+  claim not invents_color(result.terms, points)
 
   // Every budget goes through the same stages, until it's used up or there are no more.
   claim every n, error in result.errors {
@@ -57,6 +58,12 @@ pub spec fn needs_every_term(terms: [u8], points: [Point], noise_floor: NoiseFlo
   }
 }
 
+fn invents_color(terms: [u8], points: [Point]) -> Bool {
+  require terms.size % term_size == 0
+
+  are_gray(points) and not from_terms(terms).is_colorless()
+}
+
 // Where the search stands with some number of terms. It doesn't know the budget.
 data Stage { fit: Fit, rng: random.Rng, terms: List<u8>, error: F64 }
 
@@ -89,6 +96,7 @@ fn Stage.next(self, points: [Point], cells: [Cell], noise_floor: NoiseFloor) -> 
       and identical(next.error, error_of(from_terms(next.terms), points, noise_floor))
       and next.error < @error
       and needs_every_term(next.terms, points, noise_floor)
+      and not invents_color(next.terms, points)
   }
 
   // It gives up after exactly six tries, and only if none of them was worth keeping.
@@ -122,9 +130,12 @@ fn Stage.is_worth_keeping(
   require @terms.size % term_size == 0
   proved require identical(@error, error_of(from_terms(@terms), points, noise_floor))
 
-  claim result == (@error < error_before and needs_every_term(@terms, points, noise_floor))
+  claim result
+    == (@error < error_before
+      and needs_every_term(@terms, points, noise_floor)
+      and not invents_color(@terms, points))
 
-  if not (@error < error_before) { return false }
+  if not (@error < error_before) or invents_color(@terms, points) { return false }
   for index in 0..@terms.size / term_size {
     others = @terms[..index * term_size] + @terms[(index + 1) * term_size..]
     if not (error_of(from_terms(others), points, noise_floor) > @error) { return false }
