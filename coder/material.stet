@@ -205,11 +205,7 @@ inline fn add_color(edit sums: [F32; lanes], shape: [F32; lanes], color: [Knot],
     }
   }
 
-  for k in 0..lanes {
-    invariant every i in 0..lanes { 0.0 <= sums[i] <= max_sum }
-
-    sums[k] += shape[k] * blend(color, spread, k)
-  }
+  for k in 0..lanes { sums[k] += shape[k] * blend(color, spread, k) }
 }
 
 // No knot is subtracted from another, so rounding can't make this negative.

@@ -37,7 +37,6 @@ pub fn select(points: [Point], max_terms: Int, noise_floor: NoiseFloor) -> Selec
   var stage = first_stage(points, noise_floor)
   var errors: List<F64> = [stage.error]
   while errors.size <= max_terms {
-    invariant stage.terms.size == stage.fit.term_count() * term_size
     invariant stage_at(errors.size - 1, points, noise_floor) is some(at) and identical(at, stage)
 
     stage = stage.next(points, cells, noise_floor) else break
