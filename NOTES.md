@@ -1,7 +1,8 @@
 # Notes
 
 ## Open questions
-- **Should a low light fade too?** The ticket "Fade the rim" fades by the viewer's zenith alone. But then swapping the light and the viewer would change the value, against SPEC.md and rule 1. So the fade goes by whichever of the two is lower in the sky. That differs from the ticket only where the light is both past the angle and lower than the viewer: flat, faded from 60, with the light at 80 and the viewer at 20, gives 0.347 and not 1. To fade by the viewer alone, the owner would have to give up rule 1 for faded materials.
+- **Does the rule for highlights have to hold in under 512 bytes?** The ticket gives no budget for it, and its cases start at 512. One term can't fit even the measured highlights together with the pearl's body: on a 10-degree grid in 134 bytes, a highlight falls to 0.15 of the dimmer row. So the rule is only promised from 512 bytes.
+- **Is one color enough, where the format can't hold the measured one?** One term holds red, green and blue to within 1% if they're up to 10,000 times apart. Past that it can be 2% off, and past 4 billion the dimmest is black. More terms mend that, but rule 4 refuses one whose gain is too far below the noise floor to show in the error. Rule 14 still holds.
 
 ## Rules that must always hold
 1. Swapping the light and the viewer gives exactly the same decoded value, with or without a fade.
@@ -12,7 +13,7 @@
 6. Damaged bytes never crash the renderer.
 7. The reported error is that of the encoded bytes. It's finite, and never negative.
 8. Room for a term is left unused only when the encoder has tried for another and found none.
-9. No light is lost or invented, in any color, however faint: every direction that shines can be drawn, and is drawn as often as its density says.
+9. No light is lost or invented, in any color, however faint: every direction that shines can be drawn, and is drawn as often as its density says. The owner has accepted one exception: the blur of the sharpest highlight, for a viewer within a tenth of a degree of the horizon.
 10. A drawn ray's density has the same bits as the one that's asked for, and its weight is the usual lookup, with any fade, times the cosine of the light's zenith, over that density.
 11. No bytes that decode, and no directions or numbers, make preparing, drawing or asking crash, hang, or give a negative, infinite or NaN density or weight.
 12. A fade never brightens a lookup, and dims all three colors by the same factor.
@@ -23,6 +24,7 @@
 ## Other rules
 - A lookup is black if the light or the viewer is below the surface. The horizon itself counts as above.
 - A fade angle is from 0 to 90 degrees, ends included. Any other, or NaN, is refused with a reason. If the bytes are damaged too, that's the reason given.
+- A low light fades just as a low viewer does, so that the swap stays exact. The owner has settled that.
 - When the lower of the light and the viewer is past the fade angle, a lookup is multiplied by the cosine of that one's zenith, over the cosine of the angle. Batches fade alike.
 - A fade belongs to one decoded material, and has no part in the bytes or the reported errors.
 - The surface has no grain: it looks the same when it's spun about its normal or seen in a mirror. Measurements that differ only in those ways count as repeats.
@@ -33,6 +35,7 @@
 - The encoder stops short of the budget once six tries in a row fail to give a term that's worth keeping.
 - A table of one color decodes as that color, to within 1% in each of red, green and blue, at any budget, if those that aren't zero are within a factor of 10,000 of each other. It takes at most three terms.
 - With up to 1% of noise, a table of one color decodes as that color to within 10%.
+- Other guesses between the rows aren't capped.
 - A table that's black everywhere has no terms, and takes 8 bytes.
 - On the demo's pearl, on a grid of up to 15 degrees and in 512 bytes or more, a highlight between two measured ones is at least a quarter of the dimmer and at most four times the brighter, in each color. A row counts as a highlight if its halfway vector is within 0.075 degrees of the normal.
 - The fit gives up a little accuracy to keep each curve smooth, the more so the less the table varies, and each term from being far brighter than what was measured.
