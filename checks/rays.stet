@@ -10,6 +10,9 @@ import ./made_terms { flat, needle, rough }
 
 const draw_count = 1_000_000
 
+// The same table as `pearl_bytes`, as an earlier version encoded it.
+const earlier_bytes: [u8] = embed "earlier_pearl.bin"
+
 data Wrong { what: Text }
 
 Wrong is Shown {
@@ -21,7 +24,8 @@ fn main() {
   the_pearl = Sampler(luster.decode(pearl_bytes))
   check_flat()
   check_pearl(the_pearl)
-  check_lamp(the_pearl)
+  check_lamp(the_pearl, summed_over_lamp(the_pearl))
+  check_lamp(Sampler(luster.decode(earlier_bytes)), [0.0600, 0.0606, 0.0543])
   check_needle()
   check_faint_colors()
   check_fades(pearl_bytes)
@@ -60,11 +64,23 @@ fn check_pearl(sampler: Sampler) {
   }
 }
 
-fn check_lamp(sampler: Sampler) {
+// The light that the material reflects from the lamp, without any rays.
+fn summed_over_lamp(sampler: Sampler) -> [F64; 3] {
+  var sum = [0.0; 3]
+  sweep(Direction.from_degrees(60.0, 180.0), 5.0.to_radians(), (light, area) => {
+    for channel, value in sampler.material.reflectance(light, at(60.0)) {
+      sum[channel] += area * value * light.z
+    }
+  })
+
+  sum
+}
+
+fn check_lamp(sampler: Sampler, mean: [F64; 3]) {
   (view, mirror) = (at(60.0), Direction.from_degrees(60.0, 180.0))
   radius = 5.0.to_radians()
   hits = tally_within(sampler, view, mirror, radius)
-  check_colors("the lamp", hits.mean, [0.0600, 0.0606, 0.0543], 0.02)
+  check_colors("the lamp", hits.mean, mean, 0.02)
   var over_lamp = 0.0, over_sky = 0.0
   sweep(mirror, radius, (light, area) => { over_lamp += area * sampler.density(light, view) })
   sweep(mirror, pi, (light, area) => { over_sky += area * sampler.density(light, view) })
