@@ -64,14 +64,13 @@ pub fn knot_of(rounded: [u8], index: Size) -> Level {
 
 // Rounds a curve. A fine step is accurate near the peak, and a coarse one reaches further below it,
 // so this tries a range of steps, and takes the one with the least weighted squared error.
-pub fn round(knots: [F64], weights: [F64], edit rounded: [u8], steps: [u8] = steps_to_try) {
+pub fn round(knots: [F64], weights: [F64], edit rounded: [u8]) {
   require weights.size == knots.size, rounded.size == header_size + knots.size
 
   octaves = knots.map(knot => knot.log2())
-  peak = octaves.max() else 0.0
-  top = u8((peak * 4.0 + 128.0).ceil().to_int_clamped(0, 255))
+  top = top_for(octaves)
   var best = Scale { top, step: 255 }, least = F64.infinity()
-  for step in steps {
+  for step in steps_to_try {
     scale = Scale { top, step }
     var error = 0.0
     for i, knot in knots {
@@ -82,20 +81,45 @@ pub fn round(knots: [F64], weights: [F64], edit rounded: [u8], steps: [u8] = ste
     if error < least { (best, least) = (scale, error) }
   }
 
-  rounded[0] = best.top
-  rounded[1] = best.step
-  for i, octave in octaves { rounded[header_size + i] = best.code(octave) }
+  best.write(octaves, edit rounded)
 }
 
-// Tries every step, for the least error in proportion to each knot, however dim.
-pub fn round_closely(knots: [F64], edit rounded: [u8]) {
+// Rounds a curve with whichever step best keeps its knots in proportion, however dim they are.
+// Returns the least and the greatest factor that a knot was changed by, counting 1.
+pub fn round_closely(knots: [F64], edit rounded: [u8]) -> (F64, F64) {
   require rounded.size == header_size + knots.size
 
-  weights = knots.map(knot => if knot > 0.0 { 1.0 / (knot * knot) } else { 0.0 })
-  round(knots, weights, edit rounded, every_step)
+  var distinct = knots.filter(knot => knot > 0.0)
+  distinct.dedup()
+  top = top_for(distinct.map(knot => knot.log2()))
+  var best = Scale { top, step: 255 }, factors = (0.0, 1.0)
+  for step in 0..256 {
+    scale = Scale { top, step: u8(step) }
+    var least = 1.0, most = 1.0
+    for knot in distinct {
+      factor = F64(scale.level(scale.code(knot.log2()))) / knot
+      (least, most) = (min(least, factor), max(most, factor))
+    }
+
+    if least / most > factors.0 / factors.1 { (best, factors) = (scale, (least, most)) }
+  }
+
+  best.write(knots.map(knot => knot.log2()), edit rounded)
+  factors
 }
 
-const every_step: List<u8> = List.filled_by(256, step => u8(step))
+fn top_for(octaves: [F64]) -> u8 {
+  peak = octaves.max() else 0.0
+  u8((peak * 4.0 + 128.0).ceil().to_int_clamped(0, 255))
+}
+
+fn Scale.write(self, octaves: [F64], edit rounded: [u8]) {
+  require rounded.size == header_size + octaves.size
+
+  rounded[0] = @top
+  rounded[1] = @step
+  for i, octave in octaves { rounded[header_size + i] = @code(octave) }
+}
 
 // Each is about three quarters of the one before.
 const steps_to_try: List<u8> = [255, 191, 143, 107, 80, 60, 45, 33, 25, 18, 13, 9, 6, 4, 2, 1, 0]

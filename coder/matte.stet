@@ -46,19 +46,12 @@ fn level_term(color: Rgb) -> [u8; term_size] {
     if share >= log_scale.least_share { share * peak } else { 0.0 }
   })
 
-  log_scale.round_closely(knots, edit rounded[color_start..balance_start])
+  (least, most) = log_scale.round_closely(knots, edit rounded[color_start..balance_start])
 
   // The size is set midway between the value that was rounded up the most and the one rounded down.
-  var least = 1.0, most = 1.0
-  for i, knot in knots {
-    if knot == 0.0 { continue }
-    ratio = F64(knot_of(rounded[color_start..], i)) / knot
-    (least, most) = (min(least, ratio), max(most, ratio))
-  }
-
   size = brightest / peak / (least * most).sqrt()
-  log_scale.round_closely([size.sqrt(); gloss_knots], edit rounded[..color_start])
+  _ = log_scale.round_closely([size.sqrt(); gloss_knots], edit rounded[..color_start])
   rest = size / F64(knot_of(rounded, 0))
-  log_scale.round_closely([rest; balance_knots], edit rounded[balance_start..])
+  _ = log_scale.round_closely([rest; balance_knots], edit rounded[balance_start..])
   rounded
 }

@@ -13,6 +13,15 @@ test "one term holds any color whose values are within a factor of 10,000" (a: u
   expect_terms_give(color, 1, color, 0.01)
 }
 
+// The coarse step that reaches the dim value is too coarse for the two that are close together.
+test "one term holds two values that are a little apart, and one that's far from them" {
+  other = each(F32(1.02e-4), 1.05e-4, 0.98, 0.985)
+  for i in 0..300 {
+    color: Rgb = [1e-4 + 1e-7 * F32(i), 1.0, other]
+    expect_terms_give(color, 1, color, 0.01)
+  }
+}
+
 test "three terms hold any color" {
   color: Rgb = [1e28, each(F32(0), 1e-45, 1e-40, 0.3), each(F32(1e-30), 0.3, 1e28)]
   expect_terms_give(color, each(3, 4), color, 0.01)
