@@ -34,7 +34,7 @@
 - A larger budget never gives a larger error. The same rows in the same order give the same bytes, on any number of cores.
 - The encoder stops short of the budget once six tries in a row fail to give a term that's worth keeping.
 - A table of one color decodes as that color, to within 1% in each of red, green and blue, at any budget, if those that aren't zero are within a factor of 10,000 of each other. It takes at most three terms.
-- With up to 1% of noise, a table of one color decodes as that color to within 10%.
+- With up to 1% of noise, a table of one color decodes as that color to within 10%. A value that's below the noise floor can be a little further off.
 - Other guesses between the rows aren't capped.
 - A table that's black everywhere has no terms, and takes 8 bytes.
 - On the demo's pearl, on a grid of up to 15 degrees and in 512 bytes or more, a highlight between two measured ones is at least a quarter of the dimmer and at most four times the brighter, in each color. A row counts as a highlight if its halfway vector is within 0.075 degrees of the normal.

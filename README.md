@@ -132,7 +132,7 @@ One color can be right where another is almost black. With four terms or more, t
 Some guesses are held closer:
 
 - **A highlight between two measured ones** is kept near them, if the table has rows in the mirror direction. For the pearl on a grid of up to 15 degrees, in 512 bytes or more, each color is at least a quarter of the dimmer and at most four times the brighter. Fewer terms may not even fit the measured highlights. A coarser grid's highlights are still guesses: on a 20-degree one we now see up to 1.8 times the brighter row, but an earlier version's bytes can have 90 times, so encode those again.
-- **A table of one color** has that color everywhere, to within 1%, at any budget. With 1% of noise it's within 10%. If its red, green and blue are over 10,000 times apart, the dimmest can be further off, or lost, but it's still one color.
+- **A table of one color** has that color everywhere, to within 1%, at any budget. With 1% of noise it's within 10%, or a little more for a value below the floor. If its red, green and blue are over 10,000 times apart, the dimmest can be further off, or lost, but it's still one color.
 - **A gray table** is gray everywhere, though its brightness is still a guess. That takes the very same red, green and blue in each row.
 
 **A table that fits badly can be slow to encode in a large budget,** since each new term refits all the others, and the encoder goes on while it gains anything. One of 54,000 rippled rows took 0.3 s in 1,024 bytes and 11 s in 16 KB, for 13% less error. Another, on a slower machine, took 0.8 s and 44 s, for only 2% less. Try a small budget first.
@@ -210,7 +210,7 @@ A caller's mistake in one of these is a panic: a batch's three lists have the sa
 - Lookups, rays and densities have the bits that they had in earlier versions, for 2,000 pairs of directions on each of two materials, and on one with a fade.
 - The bytes and errors are the same on 1, 2, 3, 4 and 16 cores, for one table of 250,000 rows.
 - How well the curves fit, and that the tries find enough terms to use the budget. That includes 500 tables that were made from one term with zeros in it, 48 from two terms in units up to 65,535, 32 with stray readings, 60 with shadows or ripples, one with room for 24 terms, and 60 coarse ones that mustn't have a glint beside the highlight. All the tables in the tests are made up, and none is from a real instrument.
-- The guesses that Limits says are held closer: highlights on 156 tables of pearls, 600 tables of one color, and 227 of one color with noise.
+- The guesses that Limits says are held closer: highlights on 156 tables of pearls, 600 tables of one color, and 527 of one color with noise.
 - Rays have unit length, and are drawn as often as their density says. Each color's mean weight is the light that the material reflects. That's over a million draws each, for the demo's pearl, a flat material, the sharpest highlight, two materials with a faint color, and 60 with jagged curves. With a fade, it's for a flat material and 18 with jagged curves.
 - The noise of rays is at most 0.6 for the pearl up to 80 degrees and for a flat material up to 88, and at most 2 for the sharpest highlight at 45. A few viewers are tried with fades too. Their times and a sampler's size are only measured.
 - Bytes that are cut short or have a flipped bit are refused.

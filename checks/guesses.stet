@@ -18,6 +18,7 @@ fn main() {
   _ = parallel.filled_by(600, check_one_color)
   _ = parallel.filled_by(27, check_named_noise)
   _ = parallel.filled_by(200, check_drawn_noise)
+  _ = parallel.filled_by(300, i => check_noisy_strong_color(3 * i + 2))
   _ = parallel.filled_by(9, check_named_gray)
   _ = parallel.filled_by(90, check_drawn_gray)
 }
@@ -94,6 +95,17 @@ fn check_drawn_noise(seed: Int) {
   for edit value in color { value = F32(unit * (0.05 + 0.5 * rng.float())) }
   rows = with_noise(drawn_rows(edit rng, color), [2e-7, 1e-4, 0.01, 0.01][rng.below(4)], seed)
   check_near("noisy table {seed}", coded(rows, [134, 512, 1024, 2048][rng.below(4)]), color, 0.1)
+}
+
+// A dim color mustn't swing just because another is far brighter.
+fn check_noisy_strong_color(seed: Int) {
+  var rng = random.new(seed), color: Rgb = [0.0; 3]
+  for edit value in color {
+    if rng.below(8) > 0 { value = F32(F64(10).pow(-3.0 * rng.float())) }
+  }
+
+  rows = with_noise(drawn_rows(edit rng, color), 0.01, seed)
+  check_near("strong color {seed}", coded(rows, [134, 512, 1024][rng.below(3)]), color, 0.1)
 }
 
 fn check_named_gray(index: Int) {

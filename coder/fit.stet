@@ -28,8 +28,8 @@ data Costs {
   jump: F64,
   brightness: F64,
 
-  // A further cost for jumps, which a term pays in full if it's as bright as the table. It matters
-  // in a table that hardly varies, where it keeps the curves from chasing the noise.
+  // A further cost for jumps, which a term pays in full if it's as bright as the table in any
+  // color. It matters in a table that hardly varies, where it keeps the curves from chasing noise.
   stiffness: F64,
 }
 
@@ -242,7 +242,7 @@ simd fn Member.refit(edit self, moments: Moments, edit residual: Grid, costs: Co
   for at, row in @product { add_scaled(edit residual[at], row, 1.0) }
   edit term = @term
   term.even_out()
-  jump_strength = costs.jump + costs.stiffness * min(term.peak() / moments.brightest(), 1.0).powi(2)
+  jump_strength = costs.jump + costs.stiffness * min(moments.share_of(term), 1.0).powi(2)
   sums = moments.given_color(term.color)
   pulls = residual.map(row => math.dot(row, term.color))
   weights = moments.brightness_weights()

@@ -105,6 +105,17 @@ inline fn raise(edit peak: F64, size: F64) { peak = max(peak, size) }
 
 pub fn Moments.brightest(self) -> F64 { @peaks.gloss.max() else panic("a curve has knots") }
 
+// How bright a term gets, as a share of the brightest measurement, in the color where that's most.
+pub fn Moments.share_of(self, term: Term) -> F64 {
+  var relative = term
+  for channel in 0..3 {
+    brightest = @peaks.color.chunk(channel, spread_knots).max() else panic("a curve has knots")
+    for edit knot in relative.color.chunk(channel, spread_knots) { knot /= brightest }
+  }
+
+  relative.peak()
+}
+
 // For each knot, the brightest measurement on its darker side. It's 0 if neither side has any.
 pub fn Moments.ceilings(self) -> Term {
   Term {
