@@ -69,9 +69,9 @@ fn main() {
 
 | Table | Unfaded | Faded from 80 |
 |-|-:|-:|
-| The demo's pearl, measured to 60 degrees | 0.78 | 0.66 |
-| The same, to 70 | 0.71 | 0.70 |
-| The same, to 80 | 0.28 | 0.82 |
+| The demo's pearl, measured to 60 degrees | 0.87 | 0.64 |
+| The same, to 70 | 0.68 | 0.68 |
+| The same, to 80 | 0.35 | 0.82 |
 | A matte 0.2, measured to 60 | 0.00 | 1.15 |
 
 Even the pearl's gain is partly luck. With an earlier version's bytes for the first table, the fade raised the error from 0.70 to 0.79. So look at your own material both ways.
@@ -115,7 +115,7 @@ fn main() {
 
 **A floor far below the values can spoil a fit.** Keep it above a millionth of the brightest value. The reported error shows each of these:
 
-- Some tables with zeros are fitted poorly, though a few terms describe them. Of 100 drawn tables of four terms, none was with values up to 10,000 times the floor, one was at 6 million times (raw 16-bit counts, at the default floor), and up to five were from a billion times on. Their errors were from 0.06 to 8.7. Tables of two terms were all fitted up to 1e20 times.
+- Some tables with zeros are fitted poorly, though a few terms describe them. Of 100 drawn tables of four terms, one was with values up to 10,000 times the floor (and none of 500 more), one was at 6 million times (raw 16-bit counts, at the default floor), and up to six were from a billion times on. Their errors were from 0.4 to 8.7. Tables of two terms were all fitted up to 1e20 times.
 - One rounded curve spans a factor of about 4 billion. If the values above the floor span more, the dimmest can be lost, even a whole color.
 - The lower the floor, the more each zero counts. With one row in 100 zeroed and a floor of 1e-6, the pearl keeps 90% of its brightness. A shadow's hard edge costs more too.
 
@@ -123,11 +123,11 @@ fn main() {
 
 | Rows apart | Where | Too bright | Too dark |
 |-|-|-|-|
-| 7.5 to 15 degrees | Between the rows | 9 times the truth | Black |
-| 20 degrees | Between the rows | 14 times the truth | Black |
-| 7.5 to 20 degrees | Past the last row, toward the horizon | 100 times the truth, or 1.7 times the brightest measurement | Black |
+| 7.5 to 15 degrees | Between the rows | 29 times the truth | Black |
+| 20 degrees | Between the rows | 8 times the truth | Black |
+| 7.5 to 20 degrees | Past the last row, toward the horizon | 180 times the truth, or 1.7 times the brightest measurement | Black |
 
-One color can be right where another is almost black. With four terms or more, the worst tint between the rows had a color 4 times too strong beside another on a 10-degree grid, 12 times on a 15-degree one, and 400 times on a 20-degree one.
+One color can be right where another is almost black. With four terms or more, the worst tint between the rows had a color 28 times too strong beside another on grids of up to 15 degrees, and 840 times on a 20-degree one.
 
 Some guesses are held closer:
 
@@ -151,8 +151,8 @@ The demo encodes a made-up pearl, and draws it above its decoded twin in pearls.
 | Bytes | Terms | Error | Encoding | One lookup | In a batch |
 |-:|-:|-:|-:|-:|-:|
 | 512 | 4 | 0.0195 | 0.4 s | 27 ns | 9 ns |
-| 1,016 | 8 | 0.0053 | 0.8 s | 27 ns | 9 ns |
-| 2,024 | 16 | 0.0030 | 2.2 s | 31 ns | 10 ns |
+| 1,016 | 8 | 0.0053 | 0.9 s | 27 ns | 9 ns |
+| 2,024 | 16 | 0.0030 | 2.1 s | 31 ns | 10 ns |
 
 With 4 to 16 terms, preparing for rays takes about 3 ms, a draw about 155 ns, and a density about 13 ns. A program that never makes a `Sampler` has none of its code.
 
