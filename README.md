@@ -22,7 +22,7 @@ fn main() {
   ]
 
   encoding = luster.encode(rows, 400)
-  Console.print("{encoding.bytes.size} bytes, {encoding.term_count()} terms")
+  Console.print("{encoding.bytes.size} bytes, {encoding.term_count()} terms")  // 386 bytes, 3 terms
 
   material = luster.decode(encoding.bytes)
   color = material.reflectance(light, Direction.from_degrees(50.0, 180.0))
