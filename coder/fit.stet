@@ -1,14 +1,12 @@
 // Fits terms by alternating least squares: each curve in turn becomes the best that it can be,
 // given all the others. The error is in logarithms, so the least squares are weighed again as the
-// fit moves. This module only proposes terms, and the encoder decides which to keep.
+// fit moves.
 
 import math
 import random
 import ./cell { Cell }
 import ./highlights { Bracket, SpreadKnot, brackets_of }
 import ./log_scale
-import ./material { Rgb }
-import ./matte
 import ./measurements { NoiseFloor, Point, are_gray, variation_of }
 import ./moments { Moments, add_scaled, pair_product }
 import ./solver { Quadratic }
@@ -55,8 +53,7 @@ pub type Fit {
   members: List<Member>,
   residual: Grid,  // b - Ax for the sum of the members, so it's positive where they fall short.
   brackets: List<(SpreadKnot, Bracket)>,
-  matte_color: Rgb?,  // If every point has this color, there are no curves to fit.
-  variation: F64,     // The squared error of the one color that's closest to every point.
+  variation: F64,  // The squared error of the one color that's closest to every point.
   is_gray: Bool,
 }
 
@@ -68,7 +65,6 @@ pub fn Fit.new(points: [Point], noise_floor: NoiseFloor) -> Fit {
     members: [],
     residual: empty_grid(),
     brackets: brackets_of(points),
-    matte_color: matte.color_of(points),
     variation: variation_of(points, noise_floor),
     is_gray: are_gray(points),
   }
@@ -87,11 +83,6 @@ pub fn Fit.grow(
   claim result.size == @term_count() * term_size
 
   var newest = Member { term: Term.filled(0.0), product: empty_grid() }
-  if @matte_color is some(color) {
-    @members.push(newest)
-    return matte.terms(color, @members.size)
-  }
-
   var sums = @weigh(cells, noise_floor)
   costs = @costs(sums)
   newest.start(seed(sums, @members.is_empty(), @is_gray, edit rng), sums, edit @residual, costs)

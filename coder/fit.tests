@@ -4,7 +4,7 @@ import ./measurements { Point, error_of }
 import ./angles { Position }
 
 // Two products: a red one that fades away from the mirror, and a blue one that grows with spread.
-fn two_products() -> List<Point> {
+pub fn two_products() -> List<Point> {
   var rng = random.new(1)
   List.filled_by(2000, _ => {
     (gloss, spread, balance) = (F32(rng.float()), F32(rng.float()), F32(rng.float()))
@@ -30,11 +30,4 @@ test "two terms fit a sum of two products, and the fit knows its error after rou
   }
 
   expect errors[0] > 0.1 and errors[1] < 0.01
-}
-
-test "the term that's proposed for a black table is black" {
-  points = two_products().map(point => Point { ..point, reflectance: [0.0; 3] })
-  cells = cells_of(points)
-  var fit = Fit(points, 0.01), rng = random.new(0)
-  expect error_of(from_terms(fit.grow(cells, 0.01, edit rng)), points, 0.01) == 0.0
 }

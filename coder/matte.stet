@@ -1,5 +1,5 @@
-// Terms for a table whose rows all have the same color. Their curves are level, so every lookup has
-// that color, however few of the knots the rows touch.
+// Terms for a matte table, which is one whose rows all have the same color. Their curves are level,
+// so every lookup has that color, however few of the knots the rows touch.
 
 import ./log_scale { knot_of }
 import ./material { Rgb }
@@ -8,16 +8,27 @@ import ./term {
   gloss_knots, spread_knots, color_knots, balance_knots, color_start, balance_start, term_size,
 }
 
+pub type Matte { color: Rgb, pub readonly term_count: Size = 0 }
+
 // Returns none unless every point has the same color.
-pub fn color_of(points: [Point]) -> Rgb? {
+pub fn Matte.of(points: [Point]) -> Matte? {
   color = (try points.first()).reflectance
-  if points.all(point => point.reflectance == color) { color } else { none }
+  if points.all(point => point.reflectance == color) { Matte { color } } else { none }
+}
+
+// Shares the color out among one more term, and returns them all.
+pub fn Matte.grow(edit self) -> List<u8> {
+  claim @term_count == old @term_count + 1
+  claim result.size == @term_count * term_size
+
+  @term_count += 1
+  terms(@color, @term_count)
 }
 
 // Returns rounded terms, end to end, that add up to the color. The closer together a term's values
 // are, the finer it's rounded, so red, green and blue are shared out. Terms past the third are
 // black.
-pub fn terms(color: Rgb, count: Size) -> List<u8> {
+fn terms(color: Rgb, count: Size) -> List<u8> {
   require count >= 1
 
   claim result.size == count * term_size

@@ -1,11 +1,11 @@
-// Decides how many terms to keep. It judges the fit's proposals by their rounded bytes, which it
+// Decides how many terms to keep. It judges each proposal by its rounded bytes, which it
 // looks up at every measured point just as a renderer would.
 
 import random
 import ./cell { Cell, cells_of }
-import ./fit { Fit }
 import ./material { from_terms }
 import ./measurements { NoiseFloor, Point, are_gray, error_of }
+import ./proposer { Proposer }
 import ./term { term_size }
 
 // `errors[n]` is the error that there was with n terms.
@@ -64,7 +64,7 @@ fn invents_color(terms: [u8], points: [Point]) -> Bool {
 }
 
 // Where the search stands with some number of terms. It doesn't know the budget.
-data Stage { fit: Fit, rng: random.Rng, terms: List<u8>, error: F64 }
+data Stage { proposer: Proposer, rng: random.Rng, terms: List<u8>, error: F64 }
 
 // The stage with this many terms, if a search with no budget gets that far.
 spec fn stage_at(term_count: Int, points: [Point], noise_floor: NoiseFloor) -> Stage? {
@@ -81,7 +81,7 @@ pub spec fn search_ends_at(term_count: Int, points: [Point], noise_floor: NoiseF
 
 fn first_stage(points: [Point], noise_floor: NoiseFloor) -> Stage {
   error = error_of(from_terms([]), points, noise_floor)
-  Stage { fit: Fit(points, noise_floor), rng: random.new(0), terms: [], error }
+  Stage { proposer: Proposer(points, noise_floor), rng: random.new(0), terms: [], error }
 }
 
 // A proposal can fail by bad luck in its seed, so it takes this many in a row to stop.
@@ -90,8 +90,8 @@ const max_misses = 6
 // Returns a stage with one more term, or none if no try finds one that's worth keeping.
 fn Stage.next(self, points: [Point], cells: [Cell], noise_floor: NoiseFloor) -> Stage? {
   claim if result is some(next) {
-    next.fit.term_count() == @fit.term_count() + 1
-      and next.terms.size == next.fit.term_count() * term_size
+    next.proposer.term_count() == @proposer.term_count() + 1
+      and next.terms.size == next.proposer.term_count() * term_size
       and identical(next.error, error_of(from_terms(next.terms), points, noise_floor))
       and next.error < @error
       and needs_every_term(next.terms, points, noise_floor)
@@ -99,8 +99,8 @@ fn Stage.next(self, points: [Point], cells: [Cell], noise_floor: NoiseFloor) -> 
   }
 
   // It gives up after exactly six tries, and only if none of them was worth keeping.
-  claim Fit.grow.calls.size <= 6
-  claim if result is none { Fit.grow.calls.size == 6 }
+  claim Proposer.grow.calls.size <= 6
+  claim if result is none { Proposer.grow.calls.size == 6 }
   claim if result is none { Stage.is_worth_keeping.calls.size == 6 }
   claim if result is none { Stage.is_worth_keeping never returned true }
 
@@ -110,10 +110,10 @@ fn Stage.next(self, points: [Point], cells: [Cell], noise_floor: NoiseFloor) -> 
 
   var rng = @rng
   for _ in 0..max_misses {
-    var fit = copy @fit
-    terms = fit.grow(cells, noise_floor, edit rng)
+    var proposer = copy @proposer
+    terms = proposer.grow(cells, noise_floor, edit rng)
     error = error_of(from_terms(terms), points, noise_floor)
-    grown = Stage { fit, rng, terms, error }
+    grown = Stage { proposer, rng, terms, error }
     if grown.is_worth_keeping(@error, points, noise_floor) { return grown }
   }
 

@@ -1,4 +1,5 @@
 import ./angles { Position }
+import ./fit { Fit }
 
 // Two readings that differ in one last bit, so that they're fitted like any other table.
 fn straight_on(red: F32, green: F32, blue: F32) -> List<Point> {
