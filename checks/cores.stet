@@ -5,7 +5,7 @@ import cores
 import luster
 import /coder/cell { cells_of }
 import /coder/measurements { rearrange }
-import /coder/moments
+import /coder/moments { Moments }
 import /coder/term { Term }
 import /demo/pearl
 
@@ -17,8 +17,8 @@ fn main() {
   Console.print(codec.hex(encoding.bytes))
   Console.print("{encoding.errors.map(error => error.bits())}")
 
-  // A last bit in the sums changes the bytes of very few tables, so those are compared too.
-  sums = moments.of(cells_of(rearrange(rows)), none, 0.01)
-  Console.print("{sums.constant.bits()}")
-  Console.print("{sums.given_shape(Term.filled(1.0)).diagonal.map(sum => sum.bits())}")
+  // A last bit in the moments changes the bytes of very few tables, so those are compared too.
+  moments = Moments.of(cells_of(rearrange(rows)), none, 0.01)
+  Console.print("{moments.constant.bits()}")
+  Console.print("{moments.given_shape(Term.filled(1.0)).diagonal.map(sum => sum.bits())}")
 }

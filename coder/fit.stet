@@ -9,27 +9,29 @@ import ./highlights { Bracket, SpreadKnot, brackets_of }
 import ./log_scale
 import ./measurements { NoiseFloor, Point, are_gray, variation_of }
 import ./moments { Moments, add_scaled, pair_product }
-import ./solver { Quadratic }
+import ./solver { Penalty, Quadratic }
 import ./term {
   Grid, Term, empty_grid, gloss_knots, spread_knots, color_knots, balance_knots, color_start,
   balance_start, term_size,
 }
 
-// Two light costs, as shares of the squared error, keep a term tame where the measurements leave it
-// free. The first is for a jump between neighboring knots. The second is for its peaks' brightness.
-// Without it, peaks in two curves that no measurement sees together can multiply into a glint
-// that's hundreds of times too bright.
-const jump_cost = 0.001
-const brightness_cost = 0.2
-
+// Light costs that keep a term tame where the measurements leave it free.
 data Costs {
+  // For a jump between neighboring knots.
   jump: F64,
-  brightness: F64,
 
   // A further cost for jumps, which a term pays in full if it's as bright as the table in any
   // color. It matters in a table that hardly varies, where it keeps the curves from chasing noise.
   stiffness: F64,
+
+  // For the brightness of a term's peaks. Without it, peaks in two curves that no measurement sees
+  // together can multiply into a glint that's hundreds of times too bright.
+  brightness: F64,
 }
+
+// These are shares of the squared error.
+const jump_cost = 0.001
+const brightness_cost = 0.2
 
 // A sweep refits every term once. With many terms, each new one disturbs the others less.
 fn sweeps_for(term_count: Size) -> Int { (320 / term_count).clamp(4, 30) }
@@ -40,7 +42,8 @@ fn sweeps_per_weighing(cells: [Cell]) -> Int {
   (2.0 + point_count / 100_000.0).to_int_clamped(2, 15)
 }
 
-// If the sums had the squared error wrong by this share, they're only trusted for one more sweep.
+// If the moments had the squared error wrong by this share, they're only trusted for one more
+// sweep.
 const max_drift = 0.1
 
 const seed_refits = 4
@@ -83,49 +86,54 @@ pub fn Fit.grow(
   claim result.size == @term_count() * term_size
 
   var newest = Member { term: Term.filled(0.0), product: empty_grid() }
-  var sums = @weigh(cells, noise_floor)
-  costs = @costs(sums)
-  newest.start(seed(sums, @members.is_empty(), @is_gray, edit rng), sums, edit @residual, costs)
+  var moments = @weigh(cells, noise_floor)
+  costs = @costs(moments)
+  newest.start(
+    seed(moments, @members.is_empty(), @is_gray, edit rng),
+    moments,
+    edit @residual,
+    costs,
+  )
   @members.push(newest)
   var sweeps_on_trust = 1
   for sweeps_left in reverse 0..sweeps_for(@members.size) {
     for edit member in @members {
       if member.term.peak() != 0.0 { continue }
-      member.start(seed(sums, false, @is_gray, edit rng), sums, edit @residual, costs)
+      member.start(seed(moments, false, @is_gray, edit rng), moments, edit @residual, costs)
     }
 
-    @sweep(sums, :overshoot)
+    @sweep(moments, :overshoot)
     sweeps_on_trust -= 1
     if sweeps_on_trust > 0 and sweeps_left > 0 { continue }
-    expected = @squared_error(sums)
-    sums = @weigh(cells, noise_floor)
-    actual = @squared_error(sums)
+    expected = @squared_error(moments)
+    moments = @weigh(cells, noise_floor)
+    actual = @squared_error(moments)
     has_drifted = (actual - expected).abs() > max_drift * actual
     sweeps_on_trust = if has_drifted { 1 } else { sweeps_per_weighing(cells) }
   }
 
-  for _ in 0..rounding_sweeps { @sweep(sums, :round) }
+  for _ in 0..rounding_sweeps { @sweep(moments, :round) }
   var terms = List<u8>()
   for member in @members { terms.extend(member.rounded) }
   terms
 }
 
-// Returns the sums for the members as they are now. Their products and the residual then go with
-// those sums.
+// Returns the moments for the members as they are now. Their products and the residual then go with
+// those moments.
 fn Fit.weigh(edit self, cells: [Cell], noise_floor: NoiseFloor) -> Moments {
   values = @values()
-  var sums = moments.of(cells, values, noise_floor)
+  var moments = Moments.of(cells, values, noise_floor)
   if values is some(fitted) {
-    for (knot, bracket) in @brackets { sums.add_bracket(knot, bracket, fitted, noise_floor) }
+    for (knot, bracket) in @brackets { moments.add_bracket(knot, bracket, fitted, noise_floor) }
   }
 
-  @residual = sums.target
+  @residual = moments.target
   for edit member in @members {
-    sums.multiply(member.term, edit member.product)
+    moments.multiply(member.term, edit member.product)
     for at, row in member.product { add_scaled(edit @residual[at], row, -1.0) }
   }
 
-  sums
+  moments
 }
 
 // The sum of the members at each knot, if there are any.
@@ -228,41 +236,43 @@ fn dim<n>(edit curve: [F64; n], ceilings: [F64; n], brightest: F64) {
   }
 }
 
-// Takes the member out of the residual, improves each of its curves, and puts it back.
+// Takes the member out of the residual, improves each of its curves, and puts it back. A peak in
+// one curve costs as much as the other two would brighten it.
 simd fn Member.refit(edit self, moments: Moments, edit residual: Grid, costs: Costs, step: Step) {
   for at, row in @product { add_scaled(edit residual[at], row, 1.0) }
   edit term = @term
   term.even_out()
-  jump_strength = costs.jump + costs.stiffness * min(moments.share_of(term), 1.0).powi(2)
-  sums = moments.given_color(term.color)
-  pulls = residual.map(row => math.dot(row, term.color))
+  jump = costs.jump + costs.stiffness * min(moments.share_of(term), 1.0).powi(2)
   weights = moments.brightness_weights()
+
+  // The gloss and the balance are both fitted to the color as it is now.
+  links = moments.given_color(term.color)
+  pulls = residual.map(row => math.dot(row, term.color))
   color_cost = costs.brightness * squares(term.color, weights.color)
 
-  var gloss = given_curve<gloss_knots>(
+  gloss = given_curve<gloss_knots>(
     term.balance,
-    (p, r) => sums[p][r],
+    (p, r) => links[p][r],
     (i, k) => pulls[i * balance_knots + k],
   )
-  gloss.smooth(term.gloss, gloss_knots, jump_strength)
-  gloss.trim_peaks(term.gloss, weights.gloss, color_cost * squares(term.balance, weights.balance))
-  improve(edit term.gloss, gloss, step, edit @rounded[..color_start])
+  var peak = color_cost * squares(term.balance, weights.balance)
+  gloss_penalty = Penalty { run: gloss_knots, jump, peak, weights: weights.gloss }
+  improve(edit term.gloss, gloss, gloss_penalty, step, edit @rounded[..color_start])
   gloss_squares = squares(term.gloss, weights.gloss)
 
-  var balance = given_curve<balance_knots>(
+  balance = given_curve<balance_knots>(
     term.gloss,
-    (r, p) => sums[p][r],
+    (r, p) => links[p][r],
     (k, i) => pulls[i * balance_knots + k],
   )
-  balance.smooth(term.balance, balance_knots, jump_strength)
-  balance.trim_peaks(term.balance, weights.balance, color_cost * gloss_squares)
-  improve(edit term.balance, balance, step, edit @rounded[balance_start..])
+  peak = color_cost * gloss_squares
+  balance_penalty = Penalty { run: balance_knots, jump, peak, weights: weights.balance }
+  improve(edit term.balance, balance, balance_penalty, step, edit @rounded[balance_start..])
 
-  var color = Quadratic { matrix: moments.given_shape(term), target: along_color(term, residual) }
-  shape_cost = costs.brightness * gloss_squares * squares(term.balance, weights.balance)
-  color.smooth(term.color, spread_knots, jump_strength)
-  color.trim_peaks(term.color, weights.color, shape_cost)
-  improve(edit term.color, color, step, edit @rounded[color_start..balance_start])
+  color = Quadratic { matrix: moments.given_shape(term), target: along_color(term, residual) }
+  peak = costs.brightness * gloss_squares * squares(term.balance, weights.balance)
+  color_penalty = Penalty { run: spread_knots, jump, peak, weights: weights.color }
+  improve(edit term.color, color, color_penalty, step, edit @rounded[color_start..balance_start])
 
   moments.multiply(term, edit @product)
   for at, row in @product { add_scaled(edit residual[at], row, -1.0) }
@@ -273,18 +283,18 @@ fn squares(curve: [F64], weights: [F64]) -> F64 {
 }
 
 // The error as a function of the gloss or the balance curve, given the other. Each closure takes
-// an index along the free curve, and then one along the other: of pairs for `sum`, and of knots for
-// `pull`.
+// an index along the free curve, and then one along the other: of pairs for `link`, and of knots
+// for `pull`.
 inline fn given_curve<n>(
   other: [F64],
-  sum: fn(Int, Int) -> F64,
+  link: fn(Int, Int) -> F64,
   pull: fn(Int, Int) -> F64,
 ) -> Quadratic<n> {
   var problem = Quadratic<n>.zero()
   for pair in 0..2 * other.size - 1 {
     share = pair_product(other, pair)
-    for i in 0..n { problem.matrix.diagonal[i] += share * sum(2 * i, pair) }
-    for i in 0..n - 1 { problem.matrix.beside[i] += share * sum(2 * i + 1, pair) }
+    for i in 0..n { problem.matrix.diagonal[i] += share * link(2 * i, pair) }
+    for i in 0..n - 1 { problem.matrix.beside[i] += share * link(2 * i + 1, pair) }
   }
 
   for k, knot in other {
@@ -294,9 +304,16 @@ inline fn given_curve<n>(
   problem
 }
 
-fn improve<n>(edit curve: [F64; n], problem: Quadratic<n>, step: Step, edit rounded: [u8]) {
+fn improve<n>(
+  edit curve: [F64; n],
+  take problem: Quadratic<n>,
+  penalty: Penalty<n>,
+  step: Step,
+  edit rounded: [u8],
+) {
   require rounded.size == log_scale.header_size + n
 
+  problem.penalize(curve, penalty)
   best = problem.minimize()
   match step {
     // Similar terms hand work to each other slowly, and going past the best knots speeds that up.

@@ -24,8 +24,8 @@ test "two terms fit a sum of two products, and the fit knows its error after rou
     terms = fit.grow(cells, 0.01, edit rng)
     error = error_of(from_terms(terms), points, 0.01)
     expect terms.size == count * term_size
-    sums = fit.weigh(cells, 0.01)
-    expect (fit.squared_error(sums) / 6000.0).sqrt().is_near(error, 1e-6)
+    moments = fit.weigh(cells, 0.01)
+    expect (fit.squared_error(moments) / 6000.0).sqrt().is_near(error, 1e-6)
     errors.push(error)
   }
 

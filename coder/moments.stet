@@ -39,7 +39,7 @@ pub type Moments {
   peaks: Term = Term.filled(0.0),
 } where bands.size == gloss_pairs * balance_pairs
 
-pub fn of(cells: [Cell], fitted: Grid?, noise_floor: NoiseFloor) -> Moments {
+pub fn Moments.of(cells: [Cell], fitted: Grid?, noise_floor: NoiseFloor) -> Moments {
   var moments = Moments {
     bands: List.filled(gloss_pairs * balance_pairs, Band<color_knots>.zero()),
     target: empty_grid(),
@@ -179,20 +179,21 @@ pub simd fn Moments.multiply(self, term: Term, edit product: Grid) {
   }
 }
 
-// What's left of A once a term's color curve is fixed.
+// What's left of A once a term's color curve is fixed. It links each gloss pair and balance pair.
 pub simd fn Moments.given_color(self, color: ColorCurve) -> [[F64; balance_pairs]; gloss_pairs] {
   var squares = Band<color_knots>.zero()
   for j in 0..color_knots { squares.diagonal[j] = pair_product(color, 2 * j) }
   for j in 0..color_knots - 1 { squares.beside[j] = pair_product(color, 2 * j + 1) }
-  var sums = [[0.0; balance_pairs]; gloss_pairs]
+  var links = [[0.0; balance_pairs]; gloss_pairs]
   for p in 0..gloss_pairs {
     for r in 0..balance_pairs {
       band = @bands[p * balance_pairs + r]
-      sums[p][r] = math.dot(band.diagonal, squares.diagonal) + math.dot(band.beside, squares.beside)
+      links[p][r] =
+        math.dot(band.diagonal, squares.diagonal) + math.dot(band.beside, squares.beside)
     }
   }
 
-  sums
+  links
 }
 
 // What's left of A once a term's other two curves are fixed.

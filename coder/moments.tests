@@ -55,7 +55,7 @@ pub fn plain_excess(term: Term, points: [Point]) -> F64 {
 }
 
 fn excess_by_moments(term: Term, points: [Point]) -> F64 {
-  moments = of(cells_of(points), none, 0.25)
+  moments = Moments.of(cells_of(points), none, 0.25)
   var product: Grid = empty_grid(), excess = 0.0
   moments.multiply(term, edit product)
   for at, row in product {
@@ -83,7 +83,7 @@ test "the moments give the real error of the fit that they were summed for" (see
     )
   }
 
-  moments = of(cells_of(points), values, 0.25)
+  moments = Moments.of(cells_of(points), values, 0.25)
   moments.multiply(term, edit product)
   var squares = moments.constant
   for at, row in values {
@@ -107,6 +107,6 @@ test "no point is lost when many share a cell" {
 test "the order of the points doesn't change the weights for brightness" {
   var rng = random.new(1)
   points = random_points(edit rng, 16_385)
-  expect of(cells_of(points), none, 0.25).brightness_weights()
-    == of(cells_of(points.reversed()), none, 0.25).brightness_weights()
+  expect Moments.of(cells_of(points), none, 0.25).brightness_weights()
+    == Moments.of(cells_of(points.reversed()), none, 0.25).brightness_weights()
 }

@@ -8,24 +8,24 @@ pub data Quadratic<n> { matrix: Band<n>, target: [F64; n] }
 
 pub fn Quadratic.zero() -> Quadratic<n> { Quadratic { matrix: Band<n>.zero(), target: [0.0; n] } }
 
-// Adds a cost for the weighted square of how far a knot stands above the curve's mean, so call it
-// after the other costs. A knot below the mean pays nothing, or one that the measurements barely
-// touch would sink to 0.
-pub fn Quadratic.trim_peaks(edit self, curve: [F64; n], weights: [F64; n], strength: F64) {
-  total = math.sum_of_pairs(curve, weights, (knot, weight) => knot * weight.sqrt())
-  mean = total / F64(weights.count(weight => weight > 0.0))
-  for i, untrimmed in @minimize() {
-    scale = weights[i].sqrt()
-    if untrimmed * scale > mean {
-      @matrix.diagonal[i] += strength * weights[i]
-      @target[i] += strength * scale * mean
-    }
-  }
+// What a curve pays besides its squared error.
+pub data Penalty<n> {
+  run: Size,  // The curve is made of unrelated runs of this many knots each.
+  jump: F64,  // The strength of the cost for jumps within a run.
+  peak: F64,  // The strength of the cost for peaks, in which each knot counts by its weight.
+  weights: [F64; n],
+}
+
+// Adds a penalty's costs, as they are near the curve's present knots.
+pub fn Quadratic.penalize(edit self, curve: [F64; n], penalty: Penalty<n>) {
+  // Trimming solves the problem so far to see which knots would be peaks, so it comes last.
+  @smooth(curve, penalty.run, penalty.jump)
+  @trim_peaks(curve, penalty.weights, penalty.peak)
 }
 
 // Adds a cost for each relative jump between neighbors, so that a knot with no measurements near it
 // follows the knots that have some. The curve is made of unrelated runs of `run` knots each.
-pub fn Quadratic.smooth(edit self, curve: [F64; n], run: Size, strength: F64) {
+fn Quadratic.smooth(edit self, curve: [F64; n], run: Size, strength: F64) {
   require run > 0
 
   peak = curve.max() else return
@@ -39,6 +39,20 @@ pub fn Quadratic.smooth(edit self, curve: [F64; n], run: Size, strength: F64) {
     @matrix.diagonal[i - 1] += link
     @matrix.diagonal[i] += link
     @matrix.beside[i - 1] -= link
+  }
+}
+
+// Adds a cost for the weighted square of how far a knot stands above the curve's mean. A knot
+// below the mean pays nothing, or one that the measurements barely touch would sink to 0.
+fn Quadratic.trim_peaks(edit self, curve: [F64; n], weights: [F64; n], strength: F64) {
+  total = math.sum_of_pairs(curve, weights, (knot, weight) => knot * weight.sqrt())
+  mean = total / F64(weights.count(weight => weight > 0.0))
+  for i, untrimmed in @minimize() {
+    scale = weights[i].sqrt()
+    if untrimmed * scale > mean {
+      @matrix.diagonal[i] += strength * weights[i]
+      @target[i] += strength * scale * mean
+    }
   }
 }
 
