@@ -4,6 +4,7 @@
 
 import math
 import random
+import ./brightness { Brightness }
 import ./cell { Cell }
 import ./highlights { Bracket, SpreadKnot, brackets_of }
 import ./log_scale
@@ -55,6 +56,7 @@ data Member { term: Term, product: Grid, rounded: [u8; term_size] = [0; term_siz
 pub type Fit {
   members: List<Member>,
   residual: Grid,  // b - Ax for the sum of the members, so it's positive where they fall short.
+  brightness: Brightness,
   brackets: List<(SpreadKnot, Bracket)>,
   variation: F64,  // The squared error of the one color that's closest to every point.
   is_gray: Bool,
@@ -63,10 +65,11 @@ pub type Fit {
 // What to do with a curve's best knots. Rounding them at once lets each later curve make up for it.
 type Step = overshoot | round
 
-pub fn Fit.new(points: [Point], noise_floor: NoiseFloor) -> Fit {
+pub fn Fit.new(points: [Point], cells: [Cell], noise_floor: NoiseFloor) -> Fit {
   Fit {
     members: [],
     residual: empty_grid(),
+    brightness: Brightness.of(cells, noise_floor),
     brackets: brackets_of(points),
     variation: variation_of(points, noise_floor),
     is_gray: are_gray(points),
@@ -89,8 +92,9 @@ pub fn Fit.grow(
   var moments = @weigh(cells, noise_floor)
   costs = @costs(moments)
   newest.start(
-    seed(moments, @members.is_empty(), @is_gray, edit rng),
+    seed(@brightness, @members.is_empty(), @is_gray, edit rng),
     moments,
+    @brightness,
     edit @residual,
     costs,
   )
@@ -99,7 +103,13 @@ pub fn Fit.grow(
   for sweeps_left in reverse 0..sweeps_for(@members.size) {
     for edit member in @members {
       if member.term.peak() != 0.0 { continue }
-      member.start(seed(moments, false, @is_gray, edit rng), moments, edit @residual, costs)
+      member.start(
+        seed(@brightness, false, @is_gray, edit rng),
+        moments,
+        @brightness,
+        edit @residual,
+        costs,
+      )
     }
 
     @sweep(moments, :overshoot)
@@ -152,7 +162,9 @@ simd fn Fit.values(self) -> Grid? {
 
 fn Fit.sweep(edit self, moments: Moments, step: Step) {
   costs = @costs(moments)
-  for edit member in @members { member.refit(moments, edit @residual, costs, step) }
+  for edit member in @members {
+    member.refit(moments, @brightness, edit @residual, costs, step)
+  }
 }
 
 // The costs follow the squared error, so that they fade as the fit improves. They stay above 0, to
@@ -194,17 +206,24 @@ simd fn along_color(term: Term, grid: Grid) -> [F64; color_knots] {
 // Gives the member a new term. That has to stay faint until it has learned to avoid the dark
 // points, which weigh the most. So it pays only the stiffness for its jumps yet, or they would
 // flatten it before it could.
-fn Member.start(edit self, seed: Term, moments: Moments, edit residual: Grid, costs: Costs) {
+fn Member.start(
+  edit self,
+  seed: Term,
+  moments: Moments,
+  brightness: Brightness,
+  edit residual: Grid,
+  costs: Costs,
+) {
   @term = seed
   for _ in 0..seed_refits {
-    @refit(moments, edit residual, Costs { ..costs, jump: 0.0 }, :overshoot)
+    @refit(moments, brightness, edit residual, Costs { ..costs, jump: 0.0 }, :overshoot)
   }
 }
 
 // A new term starts with a bump in each color, and its other curves then find where that helps. The
 // first starts level, since its other curves might cancel a bump only at the rows, and leave it
 // showing between them.
-fn seed(moments: Moments, is_first: Bool, is_gray: Bool, edit rng: random.Rng) -> Term {
+fn seed(brightness: Brightness, is_first: Bool, is_gray: Bool, edit rng: random.Rng) -> Term {
   var color = [0.0; color_knots]
   for channel in 0..3 {
     (center, height) = (rng.float() * F64(spread_knots), rng.float().powi(2))
@@ -219,7 +238,7 @@ fn seed(moments: Moments, is_first: Bool, is_gray: Bool, edit rng: random.Rng) -
   }
 
   // The gloss is fitted first, so it finds its own dark stretches.
-  (ceilings, brightest) = (moments.ceilings(), moments.brightest())
+  (ceilings, brightest) = (brightness.ceilings, brightness.brightest)
   var balance = [1.0; balance_knots]
   dim(edit color, ceilings.color, brightest)
   dim(edit balance, ceilings.balance, brightest)
@@ -238,12 +257,19 @@ fn dim<n>(edit curve: [F64; n], ceilings: [F64; n], brightest: F64) {
 
 // Takes the member out of the residual, improves each of its curves, and puts it back. A peak in
 // one curve costs as much as the other two would brighten it.
-simd fn Member.refit(edit self, moments: Moments, edit residual: Grid, costs: Costs, step: Step) {
+simd fn Member.refit(
+  edit self,
+  moments: Moments,
+  brightness: Brightness,
+  edit residual: Grid,
+  costs: Costs,
+  step: Step,
+) {
   for at, row in @product { add_scaled(edit residual[at], row, 1.0) }
   edit term = @term
   term.even_out()
-  jump = costs.jump + costs.stiffness * min(moments.share_of(term), 1.0).powi(2)
-  weights = moments.brightness_weights()
+  jump = costs.jump + costs.stiffness * min(brightness.share_of(term), 1.0).powi(2)
+  weights = brightness.weights
 
   // The gloss and the balance are both fitted to the color as it is now.
   links = moments.given_color(term.color)

@@ -19,7 +19,7 @@ pub fn two_products() -> List<Point> {
 test "two terms fit a sum of two products, and the fit knows its error after rounding" {
   points = two_products()
   cells = cells_of(points)
-  var fit = Fit(points, 0.01), rng = random.new(0), errors = List<F64>()
+  var fit = Fit(points, cells, 0.01), rng = random.new(0), errors = List<F64>()
   for count in 1..=2 {
     terms = fit.grow(cells, 0.01, edit rng)
     error = error_of(from_terms(terms), points, 0.01)

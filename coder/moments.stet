@@ -33,10 +33,6 @@ pub type Moments {
   // How many values were measured, and about how many of them stand above the noise floor.
   pub readonly value_count: F64 = 0.0,
   pub readonly signal: F64 = 0.0,
-
-  // The brightest measurement between each knot of each curve and the next, plus the noise floor.
-  // It's 0 where there's none.
-  peaks: Term = Term.filled(0.0),
 } where bands.size == gloss_pairs * balance_pairs
 
 pub fn Moments.of(cells: [Cell], fitted: Grid?, noise_floor: NoiseFloor) -> Moments {
@@ -46,22 +42,18 @@ pub fn Moments.of(cells: [Cell], fitted: Grid?, noise_floor: NoiseFloor) -> Mome
   }
 
   for i, sums in parallel.map(cells, cell => cell.sums(fitted, noise_floor)) {
-    moments.add(cells[i], sums, noise_floor)
+    moments.add(cells[i], sums)
   }
 
   moments
 }
 
-fn Moments.add(edit self, cell: Cell, sums: Sums, noise_floor: NoiseFloor) {
+fn Moments.add(edit self, cell: Cell, sums: Sums) {
   for channel in 0..3 {
     @constant += sums.constant[channel]
     @value_count += F64(cell.point_count())
     @signal += sums.signal[channel]
     at = channel * spread_knots + cell.spread
-    size = F64(cell.brightest[channel]) + F64(noise_floor)
-    raise(edit @peaks.gloss[cell.gloss], size)
-    raise(edit @peaks.color[at], size)
-    raise(edit @peaks.balance[cell.balance], size)
     for i in 0..3 {
       for k in 0..3 {
         edit band = @bands[(2 * cell.gloss + i) * balance_pairs + 2 * cell.balance + k]
@@ -81,6 +73,14 @@ fn Moments.add(edit self, cell: Cell, sums: Sums, noise_floor: NoiseFloor) {
   }
 }
 
+// In the mirror direction, the halfway vector is the normal, and the light is as high as the
+// viewer. So the gloss is at its first knot and the balance at its last, which leaves one of the
+// grid's color curves, and one band.
+const mirror_gloss = 0
+const mirror_balance = balance_knots - 1
+const mirror_curve = mirror_gloss * balance_knots + mirror_balance
+const mirror_band = 2 * mirror_gloss * balance_pairs + 2 * mirror_balance
+
 // Pulls a fitted highlight that's outside its bracket back toward it, as hard as one row would. The
 // squared error at the fit stays that of the rows alone.
 pub fn Moments.add_bracket(
@@ -92,71 +92,12 @@ pub fn Moments.add_bracket(
 ) {
   for channel in 0..3 {
     at = channel * spread_knots + knot
-    value = fitted[balance_knots - 1][at]
+    value = fitted[mirror_curve][at]
     nearest = max(F64(bracket.low[channel]), min(value, F64(bracket.high[channel])))
     parabola = parabola_at(value, nearest, noise_floor)
-    @bands[balance_pairs - 1].diagonal[at] += parabola.weight
-    @target[balance_knots - 1][at] += parabola.target
+    @bands[mirror_band].diagonal[at] += parabola.weight
+    @target[mirror_curve][at] += parabola.target
     @constant += (2.0 * parabola.target - parabola.weight * value) * value
-  }
-}
-
-inline fn raise(edit peak: F64, size: F64) { peak = max(peak, size) }
-
-pub fn Moments.brightest(self) -> F64 { @peaks.gloss.max() else panic("a curve has knots") }
-
-// How bright a term gets, as a share of the brightest measurement, in the color where that's most.
-pub fn Moments.share_of(self, term: Term) -> F64 {
-  var relative = term
-  for channel in 0..3 {
-    brightest = @peaks.color.chunk(channel, spread_knots).max() else panic("a curve has knots")
-    for edit knot in relative.color.chunk(channel, spread_knots) { knot /= brightest }
-  }
-
-  relative.peak()
-}
-
-// For each knot, the brightest measurement on its darker side. It's 0 if neither side has any.
-pub fn Moments.ceilings(self) -> Term {
-  Term {
-    gloss: darker_sides(@peaks.gloss),
-    color: darker_sides(@peaks.color),
-    balance: darker_sides(@peaks.balance),
-  }
-}
-
-// The last knot of a color has no peak, so one color doesn't reach into the next.
-fn darker_sides<n>(peaks: [F64; n]) -> [F64; n] {
-  var sides = peaks
-  for i in 1..n {
-    before = peaks[i - 1]
-    if before > 0.0 and (sides[i] == 0.0 or before < sides[i]) { sides[i] = before }
-  }
-
-  sides
-}
-
-// Weights for the square of each knot. A term's three weighted sums multiply to its mean square,
-// relative to the brightest measurement that's at least as far from the mirror direction. A knot
-// with no point on either side has no weight. One that points barely touch has its full weight,
-// since it would have to be huge to make a difference to them.
-pub fn Moments.brightness_weights(self) -> Term {
-  var weights = @ceilings()
-  share_evenly(edit weights.gloss)
-  share_evenly(edit weights.color)
-  share_evenly(edit weights.balance)
-  var brightest = 0.0
-  for i in reverse 0..gloss_knots {
-    brightest = max(brightest, @peaks.gloss[max(i - 1, 0)])
-    if weights.gloss[i] > 0.0 { weights.gloss[i] /= brightest * brightest }
-  }
-
-  weights
-}
-
-fn share_evenly<n>(edit weights: [F64; n]) {
-  for edit weight in weights {
-    if weight > 0.0 { weight = 1.0 / F64(n) }
   }
 }
 

@@ -103,10 +103,3 @@ test "no point is lost when many share a cell" {
   (term, points) = (random_term(edit rng), random_points(edit rng, 32_769))
   expect excess_by_moments(term, points).is_near(plain_excess(term, points), 1e-2)
 }
-
-test "the order of the points doesn't change the weights for brightness" {
-  var rng = random.new(1)
-  points = random_points(edit rng, 16_385)
-  expect Moments.of(cells_of(points), none, 0.25).brightness_weights()
-    == Moments.of(cells_of(points.reversed()), none, 0.25).brightness_weights()
-}

@@ -10,8 +10,9 @@ import ./term { term_size }
 // A matte table has no curves to fit, so its terms are worked out directly.
 pub type Proposer = matte(Matte) | fit(Fit)
 
-pub fn Proposer.new(points: [Point], noise_floor: NoiseFloor) -> Proposer {
-  if Matte.of(points) is some(matte) { :matte(matte) } else { :fit(Fit(points, noise_floor)) }
+pub fn Proposer.new(points: [Point], cells: [Cell], noise_floor: NoiseFloor) -> Proposer {
+  matte = Matte.of(points) else return :fit(Fit(points, cells, noise_floor))
+  :matte(matte)
 }
 
 pub fn Proposer.term_count(self) -> Size {

@@ -34,7 +34,7 @@ pub fn select(points: [Point], max_terms: Int, noise_floor: NoiseFloor) -> Selec
     or search_ends_at(result.errors.size - 1, points, noise_floor)
 
   cells = cells_of(points)
-  var stage = first_stage(points, noise_floor)
+  var stage = first_stage(points, cells, noise_floor)
   var errors: List<F64> = [stage.error]
   while errors.size <= max_terms {
     invariant stage_at(errors.size - 1, points, noise_floor) is some(at) and identical(at, stage)
@@ -68,7 +68,7 @@ data Stage { proposer: Proposer, rng: random.Rng, terms: List<u8>, error: F64 }
 
 // The stage with this many terms, if a search with no budget gets that far.
 spec fn stage_at(term_count: Int, points: [Point], noise_floor: NoiseFloor) -> Stage? {
-  if term_count <= 0 { return first_stage(points, noise_floor) }
+  if term_count <= 0 { return first_stage(points, cells_of(points), noise_floor) }
   before = try stage_at(term_count - 1, points, noise_floor)
   before.next(points, cells_of(points), noise_floor)
 }
@@ -79,9 +79,9 @@ pub spec fn search_ends_at(term_count: Int, points: [Point], noise_floor: NoiseF
     and stage_at(term_count + 1, points, noise_floor) is none
 }
 
-fn first_stage(points: [Point], noise_floor: NoiseFloor) -> Stage {
+fn first_stage(points: [Point], cells: [Cell], noise_floor: NoiseFloor) -> Stage {
   error = error_of(from_terms([]), points, noise_floor)
-  Stage { proposer: Proposer(points, noise_floor), rng: random.new(0), terms: [], error }
+  Stage { proposer: Proposer(points, cells, noise_floor), rng: random.new(0), terms: [], error }
 }
 
 // A proposal can fail by bad luck in its seed, so it takes this many in a row to stop.

@@ -13,7 +13,7 @@ fn straight_on(red: F32, green: F32, blue: F32) -> List<Point> {
 // Counts the tries that a second term takes, with no limit on them.
 fn tries_for_second_term(points: [Point]) -> Int {
   cells = cells_of(points)
-  var first = Fit(points, 0.01), rng = random.new(0), tries = 0
+  var first = Fit(points, cells, 0.01), rng = random.new(0), tries = 0
   one_term = first.grow(cells, 0.01, edit rng)
   loop {
     tries += 1

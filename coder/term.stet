@@ -45,7 +45,7 @@ pub fn Term.even_out(edit self) {
   rescale(edit @balance, peak)
 }
 
-fn peak_of(curve: [F64]) -> F64 { curve.max() else panic("a curve has knots") }
+pub fn peak_of(curve: [F64]) -> F64 { curve.max() else panic("a curve has knots") }
 
 fn rescale(edit curve: [F64], peak: F64) {
   factor = peak / peak_of(curve)
