@@ -10,6 +10,7 @@ import ./highlights { Bracket, SpreadKnot, brackets_of }
 import ./log_scale
 import ./measurements { NoiseFloor, Point, are_gray, variation_of }
 import ./moments { Moments, add_scaled, pair_product }
+import ./seed { Shape }
 import ./solver { Penalty, Quadratic }
 import ./term {
   Grid, Term, empty_grid, gloss_knots, spread_knots, color_knots, balance_knots, color_start,
@@ -88,28 +89,16 @@ pub fn Fit.grow(
   claim @term_count() == (old self).term_count() + 1
   claim result.size == @term_count() * term_size
 
-  var newest = Member { term: Term.filled(0.0), product: empty_grid() }
   var moments = @weigh(cells, noise_floor)
   costs = @costs(moments)
-  newest.start(
-    seed(@brightness, @members.is_empty(), @is_gray, edit rng),
-    moments,
-    @brightness,
-    edit @residual,
-    costs,
-  )
-  @members.push(newest)
+  shape: Shape = if @members.is_empty() { :level } else { :bumps }
+  @members.push(Member { term: Term.filled(0.0), product: empty_grid() })
+  @start(@members.size - 1, shape, moments, costs, edit rng)
   var sweeps_on_trust = 1
   for sweeps_left in reverse 0..sweeps_for(@members.size) {
-    for edit member in @members {
-      if member.term.peak() != 0.0 { continue }
-      member.start(
-        seed(@brightness, false, @is_gray, edit rng),
-        moments,
-        @brightness,
-        edit @residual,
-        costs,
-      )
+    // A term that has gone black starts again.
+    for index in 0..@members.size {
+      if @members[index].term.peak() == 0.0 { @start(index, :bumps, moments, costs, edit rng) }
     }
 
     @sweep(moments, :overshoot)
@@ -126,6 +115,26 @@ pub fn Fit.grow(
   var terms = List<u8>()
   for member in @members { terms.extend(member.rounded) }
   terms
+}
+
+// Gives a member a new term. That has to stay faint until it has learned to avoid the dark points,
+// which weigh the most. So it pays only the stiffness for its jumps yet, or they would flatten it
+// before it could.
+fn Fit.start(
+  edit self,
+  index: Size,
+  shape: Shape,
+  moments: Moments,
+  costs: Costs,
+  edit rng: random.Rng,
+) {
+  require index < @members.size
+
+  edit member = @members[index]
+  member.term = seed.draw(shape, @brightness, is_gray: @is_gray, edit rng)
+  for _ in 0..seed_refits {
+    member.refit(moments, @brightness, edit @residual, Costs { ..costs, jump: 0.0 }, :overshoot)
+  }
 }
 
 // Returns the moments for the members as they are now. Their products and the residual then go with
@@ -201,58 +210,6 @@ simd fn along_color(term: Term, grid: Grid) -> [F64; color_knots] {
   }
 
   sum
-}
-
-// Gives the member a new term. That has to stay faint until it has learned to avoid the dark
-// points, which weigh the most. So it pays only the stiffness for its jumps yet, or they would
-// flatten it before it could.
-fn Member.start(
-  edit self,
-  seed: Term,
-  moments: Moments,
-  brightness: Brightness,
-  edit residual: Grid,
-  costs: Costs,
-) {
-  @term = seed
-  for _ in 0..seed_refits {
-    @refit(moments, brightness, edit residual, Costs { ..costs, jump: 0.0 }, :overshoot)
-  }
-}
-
-// A new term starts with a bump in each color, and its other curves then find where that helps. The
-// first starts level, since its other curves might cancel a bump only at the rows, and leave it
-// showing between them.
-fn seed(brightness: Brightness, is_first: Bool, is_gray: Bool, edit rng: random.Rng) -> Term {
-  var color = [0.0; color_knots]
-  for channel in 0..3 {
-    (center, height) = (rng.float() * F64(spread_knots), rng.float().powi(2))
-    for j, edit knot in color.chunk(channel, spread_knots) {
-      knot = if is_first { height } else { height / (1.0 + ((F64(j) - center) / 3.0).powi(2)) }
-    }
-  }
-
-  // Every later step treats the three colors alike, so in a gray table a gray seed stays gray.
-  if is_gray {
-    for j in spread_knots..color_knots { color[j] = color[j - spread_knots] }
-  }
-
-  // The gloss is fitted first, so it finds its own dark stretches.
-  (ceilings, brightest) = (brightness.ceilings, brightness.brightest)
-  var balance = [1.0; balance_knots]
-  dim(edit color, ceilings.color, brightest)
-  dim(edit balance, ceilings.balance, brightest)
-  Term { gloss: [brightest; gloss_knots], color, balance }
-}
-
-// A stretch of a curve is dark if all that was measured there is below this share of the brightest.
-const dark_share = 0.001
-
-// Scales a seed's dark stretches down to what was measured there.
-fn dim<n>(edit curve: [F64; n], ceilings: [F64; n], brightest: F64) {
-  for i, ceiling in ceilings {
-    if 0.0 < ceiling < dark_share * brightest { curve[i] *= ceiling / brightest }
-  }
 }
 
 // Takes the member out of the residual, improves each of its curves, and puts it back. A peak in
