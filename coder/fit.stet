@@ -289,15 +289,14 @@ inline fn given_curve<n>(
 
 fn improve<n>(
   edit curve: [F64; n],
-  take problem: Quadratic<n>,
+  problem: Quadratic<n>,
   penalty: Penalty<n>,
   step: Step,
   edit rounded: [u8],
 ) {
   require rounded.size == log_scale.header_size + n
 
-  problem.penalize(curve, penalty)
-  best = problem.minimize()
+  best = problem.with_penalty(curve, penalty).minimize()
   match step {
     // Similar terms hand work to each other slowly, and going past the best knots speeds that up.
     :overshoot => for i, knot in best {

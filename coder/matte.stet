@@ -8,7 +8,7 @@ import ./term {
   gloss_knots, spread_knots, color_knots, balance_knots, color_start, balance_start, term_size,
 }
 
-pub type Matte { color: Rgb, pub readonly term_count: Size = 0 }
+pub type Matte { color: Rgb, terms: List<u8> = [] }
 
 // Returns none unless every point has the same color.
 pub fn Matte.of(points: [Point]) -> Matte? {
@@ -16,19 +16,21 @@ pub fn Matte.of(points: [Point]) -> Matte? {
   if points.all(point => point.reflectance == color) { Matte { color } } else { none }
 }
 
+pub fn Matte.term_count(self) -> Size { @terms.size / term_size }
+
 // Shares the color out among one more term, and returns them all.
 pub fn Matte.grow(edit self) -> List<u8> {
-  claim @term_count == old @term_count + 1
-  claim result.size == @term_count * term_size
+  claim @term_count() == (old self).term_count() + 1
+  claim result.size == @term_count() * term_size
 
-  @term_count += 1
-  terms(@color, @term_count)
+  @terms = terms_for(@color, @term_count() + 1)
+  @terms
 }
 
 // Returns rounded terms, end to end, that add up to the color. The closer together a term's values
 // are, the finer it's rounded, so red, green and blue are shared out. Terms past the third are
 // black.
-fn terms(color: Rgb, count: Size) -> List<u8> {
+fn terms_for(color: Rgb, count: Size) -> List<u8> {
   require count >= 1
 
   claim result.size == count * term_size

@@ -3,7 +3,7 @@ import ./material { from_terms }
 
 fn expect_terms_give(color: Rgb, count: Size, expected: Rgb, share: F64) {
   (light, view) = (Direction.from_degrees(20.0, 0.0), Direction.from_degrees(70.0, 100.0))
-  for c, value in from_terms(terms(color, count)).reflectance(light, view) {
+  for c, value in from_terms(terms_for(color, count)).reflectance(light, view) {
     expect F64(value).is_near(expected[c], share * expected[c])
   }
 }

@@ -17,7 +17,7 @@ pub fn Proposer.new(points: [Point], cells: [Cell], noise_floor: NoiseFloor) -> 
 
 pub fn Proposer.term_count(self) -> Size {
   match self {
-    :matte(matte) => matte.term_count
+    :matte(matte) => matte.term_count()
     :fit(fit) => fit.term_count()
   }
 }

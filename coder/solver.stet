@@ -16,11 +16,14 @@ pub data Penalty<n> {
   weights: [F64; n],
 }
 
-// Adds a penalty's costs, as they are near the curve's present knots.
-pub fn Quadratic.penalize(edit self, curve: [F64; n], penalty: Penalty<n>) {
+// Returns the problem with a penalty's costs added, as they are near the curve's present knots.
+pub fn Quadratic.with_penalty(self, curve: [F64; n], penalty: Penalty<n>) -> Quadratic<n> {
+  var problem = self
+
   // Trimming solves the problem so far to see which knots would be peaks, so it comes last.
-  @smooth(curve, penalty.run, penalty.jump)
-  @trim_peaks(curve, penalty.weights, penalty.peak)
+  problem.smooth(curve, penalty.run, penalty.jump)
+  problem.trim_peaks(curve, penalty.weights, penalty.peak)
+  problem
 }
 
 // Adds a cost for each relative jump between neighbors, so that a knot with no measurements near it
