@@ -81,8 +81,7 @@ test "a table that fits badly still gets all its terms" {
   expect encode(rows, room_for(8)).term_count() == 8
 }
 
-// A table of one color has no curves to fit. One last bit is enough to have it fitted like any
-// other.
+// A matte table has no curves to fit. One last bit is enough to have it fitted like any other.
 fn nudged(rows: [Row]) -> List<Row> {
   var color = rows[0].reflectance else panic("it's measured")
   color[0] = F32.from_bits(color[0].bits() - 1)

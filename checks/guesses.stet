@@ -15,7 +15,7 @@ Wrong is Shown {
 fn main() {
   _ = parallel.filled_by(36, check_named_pearl)
   _ = parallel.filled_by(120, check_drawn_pearl)
-  _ = parallel.filled_by(600, check_one_color)
+  _ = parallel.filled_by(600, check_matte)
   _ = parallel.filled_by(27, check_named_noise)
   _ = parallel.filled_by(200, check_drawn_noise)
   _ = parallel.filled_by(300, i => check_noisy_strong_color(3 * i + 2))
@@ -68,7 +68,7 @@ fn check_highlights(grid: Grid, roughness: F64, noise: F64, budget: Int) {
 }
 
 // Wherever the rows are, and whatever the budget, the floor and the units.
-fn check_one_color(seed: Int) {
+fn check_matte(seed: Int) {
   var rng = random.new(seed)
   unit = if seed % 2 == 0 { 1.0 } else { F64(10).pow(62.0 * rng.float() - 34.0) }
   var color: Rgb = [0.0; 3]
@@ -79,7 +79,7 @@ fn check_one_color(seed: Int) {
   budget = [134, 134, 260, 512, 1024, Int.max_value()][rng.below(6)]
   floor = [F32(0.01), 0.01, 1e-45, 3e38][rng.below(4)]
   material = coded(drawn_rows(edit rng, color), budget, floor)
-  check_near("one-color table {seed}", material, color, 0.01)
+  check_near("matte table {seed}", material, color, 0.01)
 }
 
 fn check_named_noise(seed: Int) {
@@ -131,13 +131,13 @@ fn check_drawn_gray(seed: Int) {
 // Black would be gray too, so the table has to be fitted as well.
 fn check_gray(name: Str, rows: [Row], budget: Int) {
   encoding = luster.encode(rows, budget)
-  check_lookups(name, luster.decode(encoding.bytes), is_gray)
+  check_lookups(name, luster.decode(encoding.bytes), is_nearly_gray)
   if not (encoding.error() <= 0.25 * encoding.errors[0]) {
     fail Wrong { what: "{name} has the errors {encoding.errors}" }
   }
 }
 
-// Rows of one color: on a grid, from one viewpoint, or at random angles.
+// The rows of a matte table: on a grid, from one viewpoint, or at random angles.
 fn drawn_rows(edit rng: random.Rng, color: Rgb) -> List<Row> {
   grids = [(5.0, 90.0), (15.0, 90.0), (10.0, 80.0), (15.0, 75.0), (20.0, 80.0), (30.0, 60.0)]
   (step, last) = grids[rng.below(grids.size)]
@@ -181,7 +181,8 @@ fn check_near(name: Str, material: Material, color: Rgb, share: F64) {
   })
 }
 
-fn is_gray(rgb: Rgb) -> Bool { rgb.all(value => rgb.all(other => value <= 1.01 * other)) }
+// The three colors are within 1% of each other.
+fn is_nearly_gray(rgb: Rgb) -> Bool { rgb.all(value => rgb.all(other => value <= 1.01 * other)) }
 
 fn at(zenith: F64, azimuth: F64) -> Direction { Direction.from_degrees(zenith, azimuth) }
 

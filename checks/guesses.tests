@@ -43,6 +43,6 @@ test "a gray table has no color between its rows" {
   channel = each(2, 1)
   rows = Grid { step: 20.0, last: 80.0 }.rows((l, v) => [pearl.reflectance(l, v)[channel]; 3])
   material = coded(rows)
-  expect is_gray(material.reflectance(at(78.0, 0.0), at(73.0, 142.0)))
-  check_lookups("the gray pearl", material, is_gray)
+  expect is_nearly_gray(material.reflectance(at(78.0, 0.0), at(73.0, 142.0)))
+  check_lookups("the gray pearl", material, is_nearly_gray)
 }

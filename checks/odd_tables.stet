@@ -32,7 +32,7 @@ fn main() {
   }
 }
 
-// Returns the number of terms that were kept, or none for a table of one color, which needs few.
+// Returns the number of terms that were kept, or none for a matte table, which needs few.
 fn check_table(seed: Int) -> Size? {
   var rng = random.new(seed)
   rows = odd_rows(edit rng)

@@ -8,7 +8,7 @@ import ./brightness { Brightness }
 import ./cell { Cell }
 import ./highlights { Bracket, SpreadKnot, brackets_of }
 import ./log_scale
-import ./measurements { NoiseFloor, Point, are_gray, variation_of }
+import ./measurements { NoiseFloor, Point, is_gray, variation_of }
 import ./moments { Moments, add_scaled, pair_product }
 import ./seed { Shape }
 import ./solver { Penalty, Quadratic }
@@ -59,7 +59,7 @@ pub type Fit {
   residual: Grid,  // b - Ax for the sum of the members, so it's positive where they fall short.
   brightness: Brightness,
   brackets: List<(SpreadKnot, Bracket)>,
-  variation: F64,  // The squared error of the one color that's closest to every point.
+  variation: F64,  // The squared error of the matte color that's closest to every point.
   is_gray: Bool,
 }
 
@@ -73,7 +73,7 @@ pub fn Fit.new(points: [Point], cells: [Cell], noise_floor: NoiseFloor) -> Fit {
     brightness: Brightness.of(cells, noise_floor),
     brackets: brackets_of(points),
     variation: variation_of(points, noise_floor),
-    is_gray: are_gray(points),
+    is_gray: is_gray(points),
   }
 }
 

@@ -13,6 +13,7 @@ pub type Rgb = [F32; 3]
 // No color is negative, infinite or NaN.
 spec fn is_drawable(rgb: Rgb) -> Bool { rgb.all(value => 0.0 <= value < F32.infinity()) }
 
+// Gray is exact: red, green and blue are the very same.
 pub spec fn is_gray(rgb: Rgb) -> Bool { rgb[0] == rgb[1] and rgb[1] == rgb[2] }
 
 const lanes = 8
@@ -56,9 +57,9 @@ pub fn from_terms(terms: [u8], fade: Fade = Fade {}) -> Material {
 
 pub fn Material.has_terms(self) -> Bool { not @blocks.is_empty() }
 
-// Whether each term has the same curve for red, green and blue.
-internal fn Material.is_colorless(self) -> Bool {
-  claim result == every block in @blocks { block.has_one_color_curve() }
+// A material is gray if each of its terms has the same curve for red, green and blue.
+internal fn Material.is_gray(self) -> Bool {
+  claim result == every block in @blocks { block.is_gray() }
   claim never panics
   claim terminates
 
@@ -73,7 +74,7 @@ internal fn Material.is_colorless(self) -> Bool {
   true
 }
 
-spec fn Block.has_one_color_curve(self) -> Bool {
+spec fn Block.is_gray(self) -> Bool {
   every i in 0..2 * spread_knots {
     every k in 0..lanes { identical(@color[i][k], @color[i + spread_knots][k]) }
   }
@@ -160,13 +161,16 @@ pub inline fn each_value(
 }
 
 inline fn Material.value_at(self, gloss: Spot, spread: Spot, balance: Spot) -> Rgb {
+  // The three colors lie end to end, so a spot at one's last knot would blend in the next one.
+  proved require spread.knot <= spread_knots - 2
+
   claim is_drawable(result)
   claim if not @has_terms() { result == [0.0; 3] }
-  claim if @is_colorless() and spread.knot <= spread_knots - 2 { is_gray(result) }
+  claim if @is_gray() { is_gray(result) }
 
   var red = [F32(0); lanes], green = [F32(0); lanes], blue = [F32(0); lanes]
   for block in @blocks {
-    invariant if @is_colorless() and spread.knot <= spread_knots - 2 {
+    invariant if @is_gray() {
       every k in 0..lanes { identical(red[k], green[k]) and identical(red[k], blue[k]) }
     }
 
@@ -175,7 +179,7 @@ inline fn Material.value_at(self, gloss: Spot, spread: Spot, balance: Spot) -> R
       shape[k] = blend(block.gloss, gloss, k) * blend(block.balance, balance, k)
     }
 
-    prove if @is_colorless() and spread.knot <= spread_knots - 2 {
+    prove if @is_gray() {
       every k in 0..lanes {
         identical(blend(block.color, spread, k), blend(block.color[spread_knots..], spread, k))
           and identical(

@@ -46,7 +46,8 @@ pub fn point_of(row: Row) -> Point? {
   Point { reflectance: try row.reflectance, position: position_of(row.light, row.view) }
 }
 
-pub fn are_gray(points: [Point]) -> Bool {
+// A table is gray if each of its points is.
+pub fn is_gray(points: [Point]) -> Bool {
   points.all(point => point.reflectance[0] == point.reflectance[1] == point.reflectance[2])
 }
 
@@ -100,7 +101,7 @@ simd fn squared_error(material: Material, points: [Point], noise_floor: NoiseFlo
   math.sum_of(pairs, ((decoded, measured)) => miss_of(decoded, measured, noise_floor).powi(2))
 }
 
-// Returns the sum of the squared misses of the one color that comes closest to all the points.
+// Returns the sum of the squared misses of the matte color that comes closest to all the points.
 pub fn variation_of(points: [Point], noise_floor: NoiseFloor) -> F64 {
   parallel.filled_by(3, channel => variation_in(channel, points, noise_floor)).sum()
 }

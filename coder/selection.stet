@@ -4,7 +4,7 @@
 import random
 import ./cell { Cell, cells_of }
 import ./material { from_terms }
-import ./measurements { NoiseFloor, Point, are_gray, error_of }
+import ./measurements { NoiseFloor, Point, error_of }
 import ./proposer { Proposer }
 import ./term { term_size }
 
@@ -60,7 +60,7 @@ pub spec fn needs_every_term(terms: [u8], points: [Point], noise_floor: NoiseFlo
 fn invents_color(terms: [u8], points: [Point]) -> Bool {
   require terms.size % term_size == 0
 
-  are_gray(points) and not from_terms(terms).is_colorless()
+  measurements.is_gray(points) and not from_terms(terms).is_gray()
 }
 
 // Where the search stands with some number of terms. It doesn't know the budget.
