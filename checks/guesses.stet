@@ -5,16 +5,12 @@ import luster { Direction, Material, NoiseFloor, Rgb, Row }
 import parallel
 import random
 import /demo/pearl
-
-data Wrong { what: Text }
-
-Wrong is Shown {
-  fn text(self) -> Text { @what }
-}
+import ./wrong { Wrong }
 
 fn main() {
   _ = parallel.filled_by(36, check_named_pearl)
   _ = parallel.filled_by(120, check_drawn_pearl)
+  _ = parallel.filled_by(60, check_beside_highlight)
   _ = parallel.filled_by(600, check_matte)
   _ = parallel.filled_by(27, check_named_noise)
   _ = parallel.filled_by(200, check_drawn_noise)
@@ -28,7 +24,7 @@ const budgets = [512, 1024, 2048]
 fn check_named_pearl(index: Int) {
   (step, last) = [(5.0, 80.0), (10.0, 80.0), (15.0, 75.0)][index % 3]
   grid = Grid { step, last, spin: [0.0, 45.0][index / 9 % 2] }
-  check_highlights(grid, [0.04, 0.08][index / 18], 0.0, budgets[index / 3 % 3])
+  check_between_highlights(grid, [0.04, 0.08][index / 18], 0.0, budgets[index / 3 % 3])
 }
 
 fn check_drawn_pearl(seed: Int) {
@@ -36,12 +32,12 @@ fn check_drawn_pearl(seed: Int) {
   step = 4.0 + 11.0 * rng.float()
   last = step * ((60.0 + 30.0 * rng.float()) / step).floor()
   grid = Grid { step, last, spin: 360.0 * rng.float() }
-  check_highlights(grid, 0.02 + 0.1 * rng.float(), [0.0, 0.02][seed % 2], budgets[seed % 3])
+  check_between_highlights(grid, 0.02 + 0.1 * rng.float(), [0.0, 0.02][seed % 2], budgets[seed % 3])
 }
 
 // Between two measured highlights, each color is from a quarter of the dimmer to four times the
 // brighter.
-fn check_highlights(grid: Grid, roughness: F64, noise: F64, budget: Int) {
+fn check_between_highlights(grid: Grid, roughness: F64, noise: F64, budget: Int) {
   rows = grid.rows((light, view) => pearl.with_roughness(roughness, light, view))
   material = coded(with_noise(rows, noise, budget), budget)
   zeniths = grid.steps_to(grid.last)
@@ -63,6 +59,23 @@ fn check_highlights(grid: Grid, roughness: F64, noise: F64, budget: Int) {
       }
 
       zenith += 0.25
+    }
+  }
+}
+
+// A coarse table has rows in the middle of the highlight, and none close beside it. The knots there
+// hardly affect the error, so it doesn't show if they make a glint.
+fn check_beside_highlight(seed: Int) {
+  rows = pearl.measure(8 + seed % 15, [0.0, 0.03][seed / 15 % 2])
+  material = luster.decode(luster.encode(rows, [512, 1024][seed / 30]).bytes)
+  for zenith in 10..=70 by 5 {
+    light = at(F64(zenith), 0.0)
+    middle = pearl.reflectance(light, at(F64(zenith), 180.0))[1]
+    for tenths in 0..100 {
+      view = at(F64(zenith) + F64(tenths) / 10.0, 180.0)
+      if material.reflectance(light, view)[1] > 5.0 * middle {
+        fail Wrong { what: "coarse table {seed} has a glint at {zenith} degrees" }
+      }
     }
   }
 }

@@ -5,6 +5,7 @@ import luster { Direction, NoiseFloor, Rgb, Row }
 import parallel
 import random
 import /coder/container
+import ./wrong { Wrong }
 
 const table_count = 400
 const max_terms = 5
@@ -15,12 +16,6 @@ type Pattern = flat | last_bits | noisy | on_or_off | wide | any_size
 const sizes = [1e-44, 1e-40, 1e-20, 0.3, 1.0, 1e20, 1e28]
 const floors: List<NoiseFloor> = [1e-45, 1e-20, 0.01, 0.01, 3e38]
 const row_counts = [1, 1, 2, 3, 6, 12, 100]
-
-data Wrong { what: Text }
-
-Wrong is Shown {
-  fn text(self) -> Text { @what }
-}
 
 fn main() {
   term_counts = parallel.filled_by(table_count, check_table).filter_map(count => count)

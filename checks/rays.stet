@@ -7,17 +7,12 @@ import random
 import /coder/container
 import /demo/pearl
 import ./made_terms { flat, needle, rough }
+import ./wrong { Wrong }
 
 const draw_count = 1_000_000
 
 // The same table as `pearl_bytes`, as an earlier version encoded it.
 const earlier_bytes: [u8] = embed "earlier_pearl.bin"
-
-data Wrong { what: Text }
-
-Wrong is Shown {
-  fn text(self) -> Text { @what }
-}
 
 fn main() {
   pearl_bytes = luster.encode(pearl.measure(18, 0.0), 1024).bytes

@@ -1,9 +1,2 @@
 #!/bin/sh
-# Builds the check first, since it's far too slow unless it's optimized.
-set -eu
-
-work=$(mktemp -d)
-trap 'rm -r "$work"' EXIT
-
-stet build checks/fits.stet -o "$work/fits"
-"$work/fits" --known-terms
+exec checks/run.sh known_terms

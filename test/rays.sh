@@ -1,9 +1,2 @@
 #!/bin/sh
-# Builds the check first, since it's far too slow unless it's optimized.
-set -eu
-
-work=$(mktemp -d)
-trap 'rm -r "$work"' EXIT
-
-stet build checks/rays.stet -o "$work/rays"
-"$work/rays"
+exec checks/run.sh rays
