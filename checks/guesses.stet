@@ -1,10 +1,11 @@
 // Checks the lookups between a table's rows, which the reported error doesn't cover.
 // test/guesses.sh runs this.
 
-import luster { Direction, Material, NoiseFloor, Rgb, Row }
+import luster { Direction, Material, Rgb, Row }
 import parallel
 import random
 import /demo/pearl
+import ./tables { Grid, at, coded, from_one_viewpoint, with_noise }
 import ./wrong { Wrong }
 
 fn main() {
@@ -196,47 +197,3 @@ fn check_near(name: Str, material: Material, color: Rgb, share: F64) {
 
 // The three colors are within 1% of each other.
 fn is_nearly_gray(rgb: Rgb) -> Bool { rgb.all(value => rgb.all(other => value <= 1.01 * other)) }
-
-fn at(zenith: F64, azimuth: F64) -> Direction { Direction.from_degrees(zenith, azimuth) }
-
-// The light is at the azimuth `spin`, and the viewer goes half way around from there.
-data Grid { step: F64, last: F64, spin: F64 = 0.0 }
-
-fn Grid.rows(self, measure: fn(Direction, Direction) -> Rgb) -> List<Row> {
-  var rows = List<Row>()
-  for light_zenith in @steps_to(@last) {
-    for view_zenith in @steps_to(@last) {
-      for azimuth in @steps_to(180.0) {
-        (light, view) = (at(light_zenith, @spin), at(view_zenith, @spin + azimuth))
-        rows.push(Row { light, view, reflectance: measure(light, view) })
-      }
-    }
-  }
-
-  rows
-}
-
-// Both ends are included, so the last step may be short.
-fn Grid.steps_to(self, end: F64) -> List<F64> {
-  count = (end / @step - 1e-9).ceil().to_int() else panic("a step is positive")
-  List.filled_by(count + 1, i => min(F64(i) * @step, end))
-}
-
-fn from_one_viewpoint(color: Rgb) -> List<Row> {
-  List.filled_by(86, z => Row { light: at(F64(z), 0.0), view: at(0.0, 0.0), reflectance: color })
-}
-
-// Each value is off by its own factor, of up to the share `noise`.
-fn with_noise(rows: [Row], noise: F64, seed: Int) -> List<Row> {
-  var rng = random.new(seed), noisy = copy rows
-  for edit row in noisy {
-    edit color = row.reflectance else continue
-    for edit value in color { value *= F32(1.0 + noise * (2.0 * rng.float() - 1.0)) }
-  }
-
-  noisy
-}
-
-fn coded(rows: [Row], budget: Int = 1024, floor: NoiseFloor = 0.01) -> Material {
-  luster.decode(luster.encode(rows, budget, floor).bytes)
-}

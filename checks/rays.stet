@@ -7,6 +7,7 @@ import random
 import /coder/container
 import /demo/pearl
 import ./made_terms { flat, needle, rough }
+import ./tables { at }
 import ./wrong { Wrong }
 
 const draw_count = 1_000_000
@@ -35,7 +36,7 @@ fn main() {
 fn check_flat() {
   sampler = sampler_of(flat())
   for zenith in [0.0, 45.0, 88.0, 90.0] {
-    drawn = tally(sampler, at(zenith))
+    drawn = tally(sampler, at(zenith, 0.0))
     check_colors("flat at {zenith}", drawn.mean, [3.1416; 3], 0.01)
     if zenith <= 88.0 { check_noise("flat at {zenith}", drawn, 0.6) }
   }
@@ -49,12 +50,12 @@ fn check_pearl(sampler: Sampler) {
     (80.0, [0.816, 0.849, 0.678]),
   ] {
     for azimuth in [0.0, 217.0] {
-      drawn = tally(sampler, Direction.from_degrees(zenith, azimuth))
+      drawn = tally(sampler, at(zenith, azimuth))
       check_colors("the pearl at {zenith} and {azimuth}", drawn.mean, mean, 0.01)
     }
   }
 
-  for zenith, drawn in parallel.filled_by(81, zenith => tally(sampler, at(F64(zenith)))) {
+  for zenith, drawn in parallel.filled_by(81, zenith => tally(sampler, at(F64(zenith), 0.0))) {
     check_noise("the pearl at {zenith}", drawn, 0.6)
   }
 }
@@ -62,8 +63,8 @@ fn check_pearl(sampler: Sampler) {
 // The light that the material reflects from the lamp, without any rays.
 fn summed_over_lamp(sampler: Sampler) -> [F64; 3] {
   var sum = [0.0; 3]
-  sweep(Direction.from_degrees(60.0, 180.0), 5.0.to_radians(), (light, area) => {
-    for channel, value in sampler.material.reflectance(light, at(60.0)) {
+  sweep(at(60.0, 180.0), 5.0.to_radians(), (light, area) => {
+    for channel, value in sampler.material.reflectance(light, at(60.0, 0.0)) {
       sum[channel] += area * value * light.z
     }
   })
@@ -72,7 +73,7 @@ fn summed_over_lamp(sampler: Sampler) -> [F64; 3] {
 }
 
 fn check_lamp(sampler: Sampler, mean: [F64; 3]) {
-  (view, mirror) = (at(60.0), Direction.from_degrees(60.0, 180.0))
+  (view, mirror) = (at(60.0, 0.0), at(60.0, 180.0))
   radius = 5.0.to_radians()
   hits = tally_within(sampler, view, mirror, radius)
   check_colors("the lamp", hits.mean, mean, 0.02)
@@ -84,36 +85,44 @@ fn check_lamp(sampler: Sampler, mean: [F64; 3]) {
 }
 
 fn check_needle() {
-  drawn = tally(sampler_of(needle()), at(45.0))
+  drawn = tally(sampler_of(needle()), at(45.0, 0.0))
   check_colors("the needle", drawn.mean, [0.570; 3], 0.02)
   check_noise("the needle", drawn, 2.0)
 }
 
 fn check_faint_colors() {
   (red, blue) = ([true, false, false], [false, false, true])
-  drawn = tally(sampler_of(needle(colors: red) + flat(-20, blue)), at(45.0))
+  drawn = tally(sampler_of(needle(colors: red) + flat(-20, blue)), at(45.0, 0.0))
   check_colors("a red needle on faint blue", drawn.mean, [0.570, 0.0, 0.000002996], 0.03)
 
   // Rays that only followed the brightness would seldom find this needle.
   sampler = sampler_of(flat(colors: red) + needle(-32, blue))
-  hits = tally_within(sampler, at(45.0), Direction.from_degrees(45.0, 180.0), 0.003)
+  hits = tally_within(sampler, at(45.0, 0.0), at(45.0, 180.0), 0.003)
   check(hits.share > 0.1, "only {hits.share} of the draws find a faint needle")
-  hidden = tally(sampler, at(45.0))
+  hidden = tally(sampler, at(45.0, 0.0))
   check_colors("a faint blue needle on red", hidden.mean, [pi, 0.0, 0.570 * (-50.0).exp2()], 0.01)
 }
 
 fn check_fades(pearl_bytes: [u8]) {
-  hits = tally_within(sampler_of(flat(), 60.0), at(80.0), at(0.0), 30.0.to_radians())
+  hits = tally_within(sampler_of(flat(), 60.0), at(80.0, 0.0), at(0.0, 0.0), 30.0.to_radians())
   check_colors("flat, faded from 60", hits.mean, [0.2728; 3], 0.01)
   for angle in [0.0, 60.0, 80.0] {
     (faded_pearl, faded_flat) =
       (Sampler(luster.decode_faded(pearl_bytes, angle)), sampler_of(flat(), angle))
     for zenith in [0.0, 45.0, 80.0] {
-      check_noise("the pearl at {zenith}, faded from {angle}", tally(faded_pearl, at(zenith)), 0.6)
+      check_noise(
+        "the pearl at {zenith}, faded from {angle}",
+        tally(faded_pearl, at(zenith, 0.0)),
+        0.6,
+      )
     }
 
-    check_noise("flat at 88, faded from {angle}", tally(faded_flat, at(88.0)), 0.6)
-    check_noise("the needle, faded from {angle}", tally(sampler_of(needle(), angle), at(45.0)), 2.0)
+    check_noise("flat at 88, faded from {angle}", tally(faded_flat, at(88.0, 0.0)), 0.6)
+    check_noise(
+      "the needle, faded from {angle}",
+      tally(sampler_of(needle(), angle), at(45.0, 0.0)),
+      2.0,
+    )
     check_ends(faded_pearl)
   }
 
@@ -121,27 +130,33 @@ fn check_fades(pearl_bytes: [u8]) {
 }
 
 fn check_refusals(sampler: Sampler) {
-  check(sampler.draw(at(45.0), [0.5; 3]) is not none, "there's no ray for good numbers")
-  check(sampler.draw(at(91.0), [0.5; 3]) is none, "a viewer below the surface gets a ray")
+  check(sampler.draw(at(45.0, 0.0), [0.5; 3]) is not none, "there's no ray for good numbers")
+  check(sampler.draw(at(91.0, 0.0), [0.5; 3]) is none, "a viewer below the surface gets a ray")
   for bad in [-0.1, 1.1, F64.infinity(), F64.nan()] {
     for numbers in [[bad, 0.5, 0.5], [0.5, bad, 0.5], [0.5, 0.5, bad]] {
-      check(sampler.draw(at(45.0), numbers) is none, "{numbers} give a ray")
+      check(sampler.draw(at(45.0, 0.0), numbers) is none, "{numbers} give a ray")
     }
   }
 
-  check(sampler.density(at(91.0), at(45.0)) == 0.0, "a light below the surface has a density")
-  check(sampler.density(at(45.0), at(91.0)) == 0.0, "a viewer below the surface has a density")
+  check(
+    sampler.density(at(91.0, 0.0), at(45.0, 0.0)) == 0.0,
+    "a light below the surface has a density",
+  )
+  check(
+    sampler.density(at(45.0, 0.0), at(91.0, 0.0)) == 0.0,
+    "a viewer below the surface has a density",
+  )
 }
 
 fn check_ends(sampler: Sampler) {
   for zenith in [0.0, 45.0, 90.0] {
     for i in 0..27 {
       numbers = [F64(i / 9) / 2.0, F64(i / 3 % 3) / 2.0, F64(i % 3) / 2.0]
-      ray = sampler.draw(at(zenith), numbers) else continue
+      ray = sampler.draw(at(zenith, 0.0), numbers) else continue
       name = "{numbers} at {zenith}"
-      asked = sampler.density(ray.light, at(zenith))
+      asked = sampler.density(ray.light, at(zenith, 0.0))
       check(ray.density.bits() == asked.bits(), "{name} give {ray.density}, and not {asked}")
-      for channel, value in sampler.material.reflectance(ray.light, at(zenith)) {
+      for channel, value in sampler.material.reflectance(ray.light, at(zenith, 0.0)) {
         check_near(name, ray.weight[channel], F64(value) * ray.light.z / asked, 1e-5)
       }
     }
@@ -156,11 +171,11 @@ fn check_rough_material(seed: Int, fade_angle: F64? = none) -> F64 {
   sampler = sampler_of(terms, fade_angle)
   zenith = [0.0, 90.0 * rng.float(), 90.0 * rng.float(), 87.0 + 3.0 * rng.float(), 90.0][seed % 5]
   azimuth = 360.0 * rng.float()
-  view = Direction.from_degrees(zenith, azimuth)
-  lamp = Direction.from_degrees(90.0 * rng.float(), 360.0 * rng.float())
+  view = at(zenith, azimuth)
+  lamp = at(90.0 * rng.float(), 360.0 * rng.float())
   radius = pi * (0.1 + 0.9 * rng.float())
   var colors = [Estimate {}; 3], share = Estimate {}
-  sweep(Direction.from_degrees(zenith, azimuth + 180.0), pi, (light, area) => {
+  sweep(at(zenith, azimuth + 180.0), pi, (light, area) => {
     if light.z < 0.0 or cosine_between(light, lamp) < radius.cos() { return }
     density = sampler.density(light, view)
     share.add(density, area, density)
@@ -195,7 +210,6 @@ fn Estimate.check(self, name: Str, found: F64) {
 }
 
 fn cosine_between(a: Direction, b: Direction) -> F64 { a.x * b.x + a.y * b.y + a.z * b.z }
-fn at(zenith: F64) -> Direction { Direction.from_degrees(zenith, 0.0) }
 
 fn sampler_of(terms: [u8], fade_angle: F64? = none) -> Sampler {
   angle = fade_angle else return Sampler(luster.decode(container.wrap(terms)))
@@ -223,7 +237,9 @@ fn check_noise(name: Str, drawn: Tally, most: F64) {
 // `share` is that of the draws that were counted. Any other weighs zero.
 data Tally { mean: [F64; 3], noise: F64, share: F64 }
 
-fn tally(sampler: Sampler, view: Direction) -> Tally { tally_within(sampler, view, at(0.0), pi) }
+fn tally(sampler: Sampler, view: Direction) -> Tally {
+  tally_within(sampler, view, at(0.0, 0.0), pi)
+}
 
 // Counts only the rays within an angle of `center`.
 fn tally_within(sampler: Sampler, view: Direction, center: Direction, radius: F64) -> Tally {

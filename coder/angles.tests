@@ -1,4 +1,4 @@
-fn at(light_zenith: F64, view_zenith: F64, azimuth: F64) -> Position {
+fn position_for(light_zenith: F64, view_zenith: F64, azimuth: F64) -> Position {
   position_of(
     Direction.from_degrees(light_zenith, 0.0),
     Direction.from_degrees(view_zenith, azimuth),
@@ -31,11 +31,12 @@ test "the horizon isn't below the surface" {
 }
 
 test "positions, worked by hand" {
-  expect at(0.0, 0.0, 0.0).is_near(0.0, 0.0, 1.0)
-  expect at(40.0, 40.0, 180.0).is_near(0.0, half_tangent(40.0), 1.0)
-  expect at(40.0, 40.0, 0.0).is_near(half_tangent(40.0).sqrt(), 0.0, 1.0)
-  expect at(0.0, 60.0, 77.0).is_near(half_tangent(30.0).sqrt(), half_tangent(30.0), 0.5.sqrt())
-  expect at(90.0, 90.0, 90.0).is_near(1.0, half_tangent(45.0), 1.0)
+  expect position_for(0.0, 0.0, 0.0).is_near(0.0, 0.0, 1.0)
+  expect position_for(40.0, 40.0, 180.0).is_near(0.0, half_tangent(40.0), 1.0)
+  expect position_for(40.0, 40.0, 0.0).is_near(half_tangent(40.0).sqrt(), 0.0, 1.0)
+  expect position_for(0.0, 60.0, 77.0)
+    .is_near(half_tangent(30.0).sqrt(), half_tangent(30.0), 0.5.sqrt())
+  expect position_for(90.0, 90.0, 90.0).is_near(1.0, half_tangent(45.0), 1.0)
 }
 
 test "spinning or mirroring a pair doesn't move it" (a: u8, b: u8, azimuth: u8, spin: u8) {
@@ -44,7 +45,7 @@ test "spinning or mirroring a pair doesn't move it" (a: u8, b: u8, azimuth: u8, 
     Direction.from_degrees(light, F64(spin)),
     Direction.from_degrees(view, F64(spin) - F64(azimuth)),
   )
-  expect at(light, view, F64(azimuth)).is_near(moved.gloss, moved.spread, moved.balance)
+  expect position_for(light, view, F64(azimuth)).is_near(moved.gloss, moved.spread, moved.balance)
 }
 
 test "a coordinate lies between two knots, even at the end of its curve" {

@@ -34,9 +34,9 @@ fn plain_curve(knots: [F64], coordinate: F64) -> F64 {
   value
 }
 
-fn plain_value(term: Term, at: Position, channel: Size) -> F64 {
-  shape = plain_curve(term.gloss, at.gloss) * plain_curve(term.balance, at.balance)
-  shape * plain_curve(term.color.chunk(channel, spread_knots), at.spread)
+fn plain_value(term: Term, position: Position, channel: Size) -> F64 {
+  shape = plain_curve(term.gloss, position.gloss) * plain_curve(term.balance, position.balance)
+  shape * plain_curve(term.color.chunk(channel, spread_knots), position.spread)
 }
 
 // How much a term's squared error exceeds that of black, point by point, with a floor of 1/4 and

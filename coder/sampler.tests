@@ -1,10 +1,9 @@
 import random
 import /checks/made_terms { flat, needle }
+import /checks/tables { at }
 import ./fade { Fade }
 import ./material { from_terms }
 import ./term { balance_start, color_start, term_size }
-
-fn at(zenith: F64) -> Direction { Direction.from_degrees(zenith, 217.0) }
 
 fn expect_sound(sampler: Sampler, view: Direction, ray: Ray) {
   light = ray.light
@@ -34,8 +33,8 @@ test "numbers at the ends of their range give a sound ray, or none" {
     var count = 0
     for i in 0..27 {
       numbers = [F64(i / 9) / 2.0, F64(i / 3 % 3) / 2.0, F64(i % 3) / 2.0]
-      ray = sampler.draw(at(zenith), numbers) else continue
-      expect_sound(sampler, at(zenith), ray)
+      ray = sampler.draw(at(zenith, 217.0), numbers) else continue
+      expect_sound(sampler, at(zenith, 217.0), ray)
       count += 1
     }
 
@@ -64,12 +63,13 @@ test "any terms give sound rays, and a density for every light in the sky" {
 
 test "there's no ray for a viewer below the surface, or a number that's out of range" {
   sampler = Sampler(from_terms(flat()))
-  expect sampler.draw(at(45.0), [0.5; 3]) is not none
-  expect sampler.draw(at(91.0), [0.5; 3]) is none
-  expect sampler.density(at(91.0), at(45.0)) == 0.0 and sampler.density(at(45.0), at(91.0)) == 0.0
+  expect sampler.draw(at(45.0, 217.0), [0.5; 3]) is not none
+  expect sampler.draw(at(91.0, 217.0), [0.5; 3]) is none
+  expect sampler.density(at(91.0, 217.0), at(45.0, 217.0)) == 0.0
+    and sampler.density(at(45.0, 217.0), at(91.0, 217.0)) == 0.0
   for bad in [-0.1, 1.1, -5e-324, 1.0.nextafter(2.0), F64.infinity(), -F64.infinity(), F64.nan()] {
     for numbers in [[bad, 0.5, 0.5], [0.5, bad, 0.5], [0.5, 0.5, bad]] {
-      expect sampler.draw(at(45.0), numbers) is none
+      expect sampler.draw(at(45.0, 217.0), numbers) is none
     }
   }
 }
@@ -84,17 +84,17 @@ test "a faded material's rays weigh nothing for a viewer on the horizon" {
 
 test "a material with no terms gives no ray, and has no density" {
   sampler = Sampler(from_terms([]))
-  expect sampler.draw(at(45.0), [each(0.0, 0.5, 1.0); 3]) is none
-  expect sampler.density(at(30.0), at(45.0)) == 0.0
+  expect sampler.draw(at(45.0, 217.0), [each(0.0, 0.5, 1.0); 3]) is none
+  expect sampler.density(at(30.0, 217.0), at(45.0, 217.0)) == 0.0
 }
 
 test "a light has a density where it meets the viewer, and beside the horizon" {
   sampler = Sampler(from_terms(flat()))
-  expect 0.0 < sampler.density(at(each(0.0, 89.9)), at(0.0)) < F64.infinity()
+  expect 0.0 < sampler.density(at(each(0.0, 89.9), 217.0), at(0.0, 217.0)) < F64.infinity()
 }
 
 test "a band's viewers lie between the two that were surveyed for it" {
   band = each(0..band_count)
   (low, high) = (viewer_at(band).z.acos().to_degrees(), viewer_at(band + 1).z.acos().to_degrees())
-  expect band_of(at(low + 0.01)) == band and band_of(at(high - 0.01)) == band
+  expect band_of(at(low + 0.01, 217.0)) == band and band_of(at(high - 0.01, 217.0)) == band
 }
