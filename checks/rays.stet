@@ -92,11 +92,11 @@ fn check_needle() {
 
 fn check_faint_colors() {
   (red, blue) = ([true, false, false], [false, false, true])
-  drawn = tally(sampler_of(needle(colors: red) + flat(-20, blue)), at(45.0, 0.0))
+  drawn = tally(sampler_of(needle(colors: red) + flat([-20.0, 0.0, 0.0], blue)), at(45.0, 0.0))
   check_colors("a red needle on faint blue", drawn.mean, [0.570, 0.0, 0.000002996], 0.03)
 
   // Rays that only followed the brightness would seldom find this needle.
-  sampler = sampler_of(flat(colors: red) + needle(-32, blue))
+  sampler = sampler_of(flat(colors: red) + needle(-32.0, blue))
   hits = tally_within(sampler, at(45.0, 0.0), at(45.0, 180.0), 0.003)
   check(hits.share > 0.1, "only {hits.share} of the draws find a faint needle")
   hidden = tally(sampler, at(45.0, 0.0))

@@ -1,4 +1,5 @@
 import random
+import /checks/made_terms { brightest, flat }
 
 fn random_terms(edit rng: random.Rng, count: Size) -> List<u8> {
   List.filled_by(count * term_size, _ => u8(rng.below(256)))
@@ -75,9 +76,7 @@ test "any terms give a finite, nonnegative value that survives a swap" (
 
 test "a thousand of the brightest terms add up without overflowing" {
   // Every knot is 2^31.75.
-  var brightest = List.filled(term_size, u8(0))
-  for start in [0, color_start, balance_start] { brightest[start] = 255 }
-  material = from_terms(List.filled_by(1000 * term_size, i => brightest[i % term_size]))
+  material = from_terms(concat(List.filled(1000, brightest())))
   var rng = random.new(1)
   for value in material.reflectance(random_direction(edit rng), random_direction(edit rng)) {
     expect (F64(value) / 95.25.exp2()).is_near(1000.0, 0.01)
@@ -85,10 +84,7 @@ test "a thousand of the brightest terms add up without overflowing" {
 }
 
 test "the horizon has a value, and below it is black" {
-  // Every knot is 1.
-  var flat = [u8(0); term_size]
-  for start in [0, color_start, balance_start] { flat[start] = 128 }
-  material = from_terms(flat)
+  material = from_terms(flat())
   (east, west) = (Direction.from_degrees(90.0, 0.0), Direction.from_degrees(-90.0, 0.0))
   below = Direction.from_degrees(90.1, 0.0)
   expect material.reflectance(east, each(east, west)).all(value => value.is_near(1.0, 1e-6))

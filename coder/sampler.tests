@@ -1,9 +1,9 @@
 import random
-import /checks/made_terms { flat, needle }
+import /checks/made_terms { brightest, dimmest, flat, needle }
 import /checks/tables { at }
 import ./fade { Fade }
 import ./material { from_terms }
-import ./term { balance_start, color_start, term_size }
+import ./term { term_size }
 
 fn expect_sound(sampler: Sampler, view: Direction, ray: Ray) {
   light = ray.light
@@ -18,17 +18,9 @@ fn expect_sound(sampler: Sampler, view: Direction, ray: Ray) {
   }
 }
 
-// Every knot is at the top of its curve.
-fn uniform_term(top: u8) -> List<u8> {
-  var term = List.filled(term_size, u8(0))
-  for start in [0, color_start, balance_start] { term[start] = top }
-  term
-}
-
 test "numbers at the ends of their range give a sound ray, or none" {
   all_black = List.filled(term_size, u8(255))
-  sampler =
-    Sampler(from_terms(each(flat(), needle(), uniform_term(255), uniform_term(0), all_black)))
+  sampler = Sampler(from_terms(each(flat(), needle(), brightest(), dimmest(), all_black)))
   for zenith in [0.0, 45.0, 90.0] {
     var count = 0
     for i in 0..27 {
