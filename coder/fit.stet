@@ -296,14 +296,15 @@ fn improve<n>(
 ) {
   require rounded.size == log_scale.header_size + n
 
-  best = problem.with_penalty(curve, penalty).minimize()
+  penalized = problem.with_penalty(curve, penalty)
+  best = penalized.minimize()
   match step {
     // Similar terms hand work to each other slowly, and going past the best knots speeds that up.
     :overshoot => for i, knot in best {
       curve[i] = (knot + 0.6 * (knot - curve[i])).clamp(0.7 * knot, 1.4 * knot)
     }
     :round => {
-      log_scale.round(best, problem.matrix.diagonal, edit rounded)
+      log_scale.round(best, penalized.matrix.diagonal, edit rounded)
       for i in 0..n { curve[i] = log_scale.knot_of(rounded, i) }
     }
   }
