@@ -7,8 +7,9 @@ import random
 import /coder/container
 import /demo/pearl
 import ./made_terms { flat, needle, rough }
+import ./single_rays { check_ends, check_refusals }
 import ./tables { at }
-import ./wrong { Wrong }
+import ./wrong { check }
 
 const draw_count = 1_000_000
 
@@ -129,40 +130,6 @@ fn check_fades(pearl_bytes: [u8]) {
   _ = parallel.filled_by(18, i => check_rough_material(60 + i, 5.0 * F64(i)))
 }
 
-fn check_refusals(sampler: Sampler) {
-  check(sampler.draw(at(45.0, 0.0), [0.5; 3]) is not none, "there's no ray for good numbers")
-  check(sampler.draw(at(91.0, 0.0), [0.5; 3]) is none, "a viewer below the surface gets a ray")
-  for bad in [-0.1, 1.1, F64.infinity(), F64.nan()] {
-    for numbers in [[bad, 0.5, 0.5], [0.5, bad, 0.5], [0.5, 0.5, bad]] {
-      check(sampler.draw(at(45.0, 0.0), numbers) is none, "{numbers} give a ray")
-    }
-  }
-
-  check(
-    sampler.density(at(91.0, 0.0), at(45.0, 0.0)) == 0.0,
-    "a light below the surface has a density",
-  )
-  check(
-    sampler.density(at(45.0, 0.0), at(91.0, 0.0)) == 0.0,
-    "a viewer below the surface has a density",
-  )
-}
-
-fn check_ends(sampler: Sampler) {
-  for zenith in [0.0, 45.0, 90.0] {
-    for i in 0..27 {
-      numbers = [F64(i / 9) / 2.0, F64(i / 3 % 3) / 2.0, F64(i % 3) / 2.0]
-      ray = sampler.draw(at(zenith, 0.0), numbers) else continue
-      name = "{numbers} at {zenith}"
-      asked = sampler.density(ray.light, at(zenith, 0.0))
-      check(ray.density.bits() == asked.bits(), "{name} give {ray.density}, and not {asked}")
-      for channel, value in sampler.material.reflectance(ray.light, at(zenith, 0.0)) {
-        check_near(name, ray.weight[channel], F64(value) * ray.light.z / asked, 1e-5)
-      }
-    }
-  }
-}
-
 // Under a lamp of any size, anywhere, the rays agree with a plain sum of lookups and of densities.
 // Returns their noise over the whole sky.
 fn check_rough_material(seed: Int, fade_angle: F64? = none) -> F64 {
@@ -214,10 +181,6 @@ fn cosine_between(a: Direction, b: Direction) -> F64 { a.x * b.x + a.y * b.y + a
 fn sampler_of(terms: [u8], fade_angle: F64? = none) -> Sampler {
   angle = fade_angle else return Sampler(luster.decode(container.wrap(terms)))
   Sampler(luster.decode_faded(container.wrap(terms), angle))
-}
-
-fn check(holds: Bool, otherwise: Str) {
-  if not holds { fail Wrong { what: otherwise } }
 }
 
 fn check_near(name: Str, found: F64, expected: F64, share: F64) {

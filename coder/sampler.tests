@@ -1,37 +1,15 @@
 import random
 import /checks/made_terms { brightest, dimmest, flat, needle }
+import /checks/single_rays { check_ends, check_ray, check_refusals }
 import /checks/tables { at }
 import ./fade { Fade }
 import ./material { from_terms }
 import ./term { term_size }
 
-fn expect_sound(sampler: Sampler, view: Direction, ray: Ray) {
-  light = ray.light
-  expect light.z > 0.0
-  expect (light.x * light.x + light.y * light.y + light.z * light.z).is_near(1.0, 1e-6)
-  expect 0.0 < ray.density < F64.infinity()
-  expect ray.density.bits() == sampler.density(light, view).bits()
-  for channel, value in sampler.material.reflectance(light, view) {
-    expected = F64(value) * F64(light.z) / ray.density
-    expect 0.0 <= ray.weight[channel] < F64.infinity()
-    expect ray.weight[channel].is_near(expected, 1e-12 * expected)
-  }
-}
-
 test "numbers at the ends of their range give a sound ray, or none" {
   all_black = List.filled(term_size, u8(255))
   sampler = Sampler(from_terms(each(flat(), needle(), brightest(), dimmest(), all_black)))
-  for zenith in [0.0, 45.0, 90.0] {
-    var count = 0
-    for i in 0..27 {
-      numbers = [F64(i / 9) / 2.0, F64(i / 3 % 3) / 2.0, F64(i % 3) / 2.0]
-      ray = sampler.draw(at(zenith, 217.0), numbers) else continue
-      expect_sound(sampler, at(zenith, 217.0), ray)
-      count += 1
-    }
-
-    expect count > 0
-  }
+  expect check_ends(sampler) succeeds
 }
 
 test "any terms give sound rays, and a density for every light in the sky" {
@@ -49,28 +27,19 @@ test "any terms give sound rays, and a density for every light in the sky" {
     expect if light.z < 0.0 or view.z < 0.0 { density == 0.0 } else { 0.0 < density < 1e30 }
     ray = sampler.draw(view, [rng.float(), rng.float(), rng.float()]) else continue
     expect view.z >= 0.0
-    expect_sound(sampler, view, ray)
+    expect check_ray(sampler, view, ray) succeeds
   }
 }
 
 test "there's no ray for a viewer below the surface, or a number that's out of range" {
-  sampler = Sampler(from_terms(flat()))
-  expect sampler.draw(at(45.0, 217.0), [0.5; 3]) is not none
-  expect sampler.draw(at(91.0, 217.0), [0.5; 3]) is none
-  expect sampler.density(at(91.0, 217.0), at(45.0, 217.0)) == 0.0
-    and sampler.density(at(45.0, 217.0), at(91.0, 217.0)) == 0.0
-  for bad in [-0.1, 1.1, -5e-324, 1.0.nextafter(2.0), F64.infinity(), -F64.infinity(), F64.nan()] {
-    for numbers in [[bad, 0.5, 0.5], [0.5, bad, 0.5], [0.5, 0.5, bad]] {
-      expect sampler.draw(at(45.0, 217.0), numbers) is none
-    }
-  }
+  expect check_refusals(Sampler(from_terms(flat()))) succeeds
 }
 
 test "a faded material's rays weigh nothing for a viewer on the horizon" {
   sampler = Sampler(from_terms(flat(), Fade.from_degrees(60.0)))
   view = Direction.of(1.0, 0.0, 0.0) else panic("it's a unit vector")
   ray = sampler.draw(view, [0.5; 3]) else panic("there's no ray")
-  expect_sound(sampler, view, ray)
+  expect check_ray(sampler, view, ray) succeeds
   expect ray.weight == [0.0; 3]
 }
 
