@@ -313,15 +313,15 @@ fn fingerprint(material: Material) -> u32 {
   crc.crc32(0, bytes)
 }
 
-test "with no fade, lookups, rays and densities have the bits that they had before fades" {
-  (count, before) = each((1, u32(3_216_301_651)), (9, u32(634_871_870)))
+test "stored bytes keep their lookups, rays and densities, with no fade or one from 90" {
+  (count, expected) = each((1, u32(3_216_301_651)), (9, u32(634_871_870)))
   var rng = random.new(count)
   bytes = rough_bytes(edit rng, count)
-  expect fingerprint(decode(bytes)) == before
-  expect fingerprint(decode_faded(bytes, 90.0)) == before
+  expect fingerprint(decode(bytes)) == expected
+  expect fingerprint(decode_faded(bytes, 90.0)) == expected
 }
 
-test "faded lookups, rays and densities keep their bits too" {
+test "stored bytes keep their faded lookups, rays and densities too" {
   var rng = random.new(9)
   expect fingerprint(decode_faded(rough_bytes(edit rng, 9), 60.0)) == 2_586_407_355
 }
@@ -383,7 +383,7 @@ test "a fade angle that isn't from 0 to 90 is refused, with a reason" {
   expect decode_faded([], 90.5) fails Damaged.not_luster
 }
 
-// The ticket's factor for a viewer, in degrees and F64s.
+// What a fade leaves of a lookup for one of its directions, in degrees and F64s.
 fn plain_fade(direction: Direction, angle: F64) -> F64 {
   zenith = F64(direction.z).acos().to_degrees()
   if zenith > angle { F64(direction.z) / angle.to_radians().cos() } else { 1.0 }

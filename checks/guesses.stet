@@ -9,20 +9,24 @@ import ./tables { Grid, at, coded, from_one_viewpoint, with_noise }
 import ./wrong { Wrong }
 
 fn main() {
-  _ = parallel.filled_by(36, check_named_pearl)
+  _ = parallel.filled_by(36, check_pearl_on_grid)
   _ = parallel.filled_by(120, check_drawn_pearl)
   _ = parallel.filled_by(60, check_beside_highlight)
-  _ = parallel.filled_by(600, check_matte)
-  _ = parallel.filled_by(27, check_named_noise)
+  _ = parallel.filled_by(600, check_drawn_matte)
+  _ = parallel.filled_by(27, check_noise_on_grid)
   _ = parallel.filled_by(200, check_drawn_noise)
+
+  // Few tables make a dim color swing. Any seeds would do, but six of these are known to, if
+  // `Brightness.share_of` measures every color against the brightest one.
   _ = parallel.filled_by(300, i => check_noisy_strong_color(3 * i + 2))
-  _ = parallel.filled_by(9, check_named_gray)
+  _ = parallel.filled_by(9, check_gray_on_grid)
   _ = parallel.filled_by(90, check_drawn_gray)
 }
 
 const budgets = [512, 1024, 2048]
 
-fn check_named_pearl(index: Int) {
+// The index picks one combination of a grid, a budget, a spin and a roughness.
+fn check_pearl_on_grid(index: Int) {
   (step, last) = [(5.0, 80.0), (10.0, 80.0), (15.0, 75.0)][index % 3]
   grid = Grid { step, last, spin: [0.0, 45.0][index / 9 % 2] }
   check_between_highlights(grid, [0.04, 0.08][index / 18], 0.0, budgets[index / 3 % 3])
@@ -82,7 +86,7 @@ fn check_beside_highlight(seed: Int) {
 }
 
 // Wherever the rows are, and whatever the budget, the floor and the units.
-fn check_matte(seed: Int) {
+fn check_drawn_matte(seed: Int) {
   var rng = random.new(seed)
   unit = if seed % 2 == 0 { 1.0 } else { F64(10).pow(62.0 * rng.float() - 34.0) }
   var color: Rgb = [0.0; 3]
@@ -96,7 +100,7 @@ fn check_matte(seed: Int) {
   check_near("matte table {seed}", material, color, 0.01)
 }
 
-fn check_named_noise(seed: Int) {
+fn check_noise_on_grid(seed: Int) {
   (step, last) = [(5.0, 90.0), (10.0, 80.0), (15.0, 75.0)][seed % 3]
   rows = with_noise(Grid { step, last }.rows((_, _) => [0.2; 3]), 0.01, seed)
   check_near("noisy grid {seed}", coded(rows, [134, 512, 1024][seed / 3 % 3]), [0.2; 3], 0.1)
@@ -122,7 +126,7 @@ fn check_noisy_strong_color(seed: Int) {
   check_near("strong color {seed}", coded(rows, [134, 512, 1024][rng.below(3)]), color, 0.1)
 }
 
-fn check_named_gray(index: Int) {
+fn check_gray_on_grid(index: Int) {
   (step, last) = [(15.0, 75.0), (20.0, 80.0), (30.0, 60.0)][index % 3]
   rows = Grid { step, last }.rows((light, view) => [pearl.reflectance(light, view)[2]; 3])
   check_gray("gray grid {index}", rows, budgets[index / 3])

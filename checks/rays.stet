@@ -13,8 +13,9 @@ import ./wrong { check }
 
 const draw_count = 1_000_000
 
-// The same table as `pearl_bytes`, as an earlier version encoded it.
-const earlier_bytes: [u8] = embed "earlier_pearl.bin"
+// An encoding of the same table as `pearl_bytes`. It's stored, so that the lamp's fixed figures
+// don't depend on the encoder.
+const stored_bytes: [u8] = embed "stored_pearl.bin"
 
 fn main() {
   pearl_bytes = luster.encode(pearl.measure(18, 0.0), 1024).bytes
@@ -22,7 +23,7 @@ fn main() {
   check_flat()
   check_pearl(the_pearl)
   check_lamp(the_pearl, summed_over_lamp(the_pearl))
-  check_lamp(Sampler(luster.decode(earlier_bytes)), [0.0600, 0.0606, 0.0543])
+  check_lamp(Sampler(luster.decode(stored_bytes)), [0.0600, 0.0606, 0.0543])
   check_needle()
   check_faint_colors()
   check_fades(pearl_bytes)
