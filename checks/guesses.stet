@@ -181,7 +181,7 @@ fn drawn_pair(edit rng: random.Rng) -> (Direction, Direction) {
   (at(zenith, 0.0), view)
 }
 
-fn check_lookups(name: Str, material: Material, is_right: fn(Rgb) -> Bool) {
+pub fn check_lookups(name: Str, material: Material, is_right: fn(Rgb) -> Bool) {
   var rng = random.new(0)
   for _ in 0..10_000 {
     (light, view) = drawn_pair(edit rng)
@@ -200,4 +200,6 @@ fn check_near(name: Str, material: Material, color: Rgb, share: F64) {
 }
 
 // The three colors are within 1% of each other.
-fn is_nearly_gray(rgb: Rgb) -> Bool { rgb.all(value => rgb.all(other => value <= 1.01 * other)) }
+pub fn is_nearly_gray(rgb: Rgb) -> Bool {
+  rgb.all(value => rgb.all(other => value <= 1.01 * other))
+}

@@ -1,3 +1,18 @@
+// Lookups between a table's rows and past them. checks/guesses.stet tries many more tables.
+
+import luster { Direction, Rgb, Row, decode, encode }
+import random
+import /checks/guesses { check_lookups, is_nearly_gray }
+import /checks/tables { Grid, at, coded, from_one_viewpoint, with_noise }
+import /demo/pearl
+import ./helpers { as_is_or_nudged, plain_error, room_for, scattered_rows }
+
+test "an encoding predicts angles that it never saw" {
+  encoding = encode(scattered_rows(1, 3000), room_for(3))
+  expect encoding.term_count() == 3
+  expect plain_error(encoding.bytes, scattered_rows(2, 3000)) < 0.03
+}
+
 test "the pearl's highlight doesn't go out between two rows" {
   set_time_limit(120s)
   (grid, budget, zenith, least, most) = each(
@@ -6,6 +21,26 @@ test "the pearl's highlight doesn't go out between two rows" {
   )
   material = coded(grid.rows(pearl.reflectance), budget)
   expect least <= F64(material.reflectance(at(zenith, 0.0), at(zenith, 180.0))[1]) <= most
+}
+
+// Without the fit's cost for brightness, some of these are hundreds of times too bright.
+test "there's no glint near the horizon, where nothing was measured" {
+  material = decode(encode(pearl.measure(18, 0.03), 512).bytes)
+  var rng = random.new(1)
+  for _ in 0..5000 {
+    light = Direction.from_degrees(85.0 + 5.0 * rng.float(), 0.0)
+    view = Direction.from_degrees(80.0 + 10.0 * rng.float(), 180.0 * rng.float())
+    expect material.reflectance(light, view)[1] < 5.0 * pearl.reflectance(light, view)[1]
+  }
+}
+
+test "one measurement of any size sets the color everywhere" {
+  size = each(F32(1e-20), 1.0, 1e28)
+  row = Row { ..scattered_rows(1, 1)[0], reflectance: [size, size / 2.0, size / 4.0] }
+  bytes = encode(as_is_or_nudged([row]), room_for(1), size / 100.0).bytes
+  elsewhere = scattered_rows(2, 100).map(other => Row { ..other, reflectance: row.reflectance })
+  expect plain_error(bytes, [row], size / 100.0) < 0.01
+  expect plain_error(bytes, elsewhere, size / 100.0) < 0.05
 }
 
 test "a table that's 0.2 everywhere has no holes or glints" {
