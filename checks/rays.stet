@@ -8,7 +8,7 @@ import /coder/container
 import /demo/pearl
 import ./made_terms { flat, needle, rough }
 import ./single_rays { check_ends, check_refusals }
-import ./tables { at }
+import ./tables { Grid, at, coded }
 import ./wrong { check }
 
 const draw_count = 1_000_000
@@ -21,6 +21,7 @@ fn main() {
   pearl_bytes = luster.encode(pearl.measure(18, 0.0), 1024).bytes
   the_pearl = Sampler(luster.decode(pearl_bytes))
   check_flat()
+  check_matte()
   check_pearl(the_pearl)
   check_lamp(the_pearl, summed_over_lamp(the_pearl))
   check_lamp(Sampler(luster.decode(stored_bytes)), [0.0600, 0.0606, 0.0543])
@@ -42,6 +43,12 @@ fn check_flat() {
     check_colors("flat at {zenith}", drawn.mean, [3.1416; 3], 0.01)
     if zenith <= 88.0 { check_noise("flat at {zenith}", drawn, 0.6) }
   }
+}
+
+// An encoded matte table reflects pi times its color.
+fn check_matte() {
+  sampler = Sampler(coded(Grid { step: 30.0, last: 60.0 }.rows((_, _) => [0.3, 0.2, 0.1])))
+  check_colors("the matte table", tally(sampler, at(45.0, 0.0)).mean, [0.942, 0.628, 0.314], 0.01)
 }
 
 fn check_pearl(sampler: Sampler) {

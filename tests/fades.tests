@@ -1,8 +1,11 @@
 // What a fade does to lookups.
 
-import luster { BadFadeAngle, Damaged, Direction, Material, Rgb, decode, decode_faded, encode }
+import luster {
+  BadFadeAngle, Damaged, Direction, Material, Rgb, Sampler, decode, decode_faded, encode,
+}
 import random
 import /checks/made_terms { flat }
+import /checks/tables { Grid, at }
 import /coder/container
 import /demo/pearl
 import ./helpers { any_direction, rough_bytes }
@@ -79,6 +82,33 @@ test "a faded lookup matches the plain version, never brightens, and survives a 
       // The second part is the smallest step of an F32.
       expect F64(rgb[channel]).is_near(factor * value, 1e-6 * factor * value + 1.5e-45)
     }
+  }
+}
+
+test "a matte table fades in its own color" {
+  rows = Grid { step: 30.0, last: 60.0 }.rows((_, _) => [0.3, 0.2, 0.1])
+  found = decode_faded(encode(rows, 1024).bytes, 60.0).reflectance(at(80.0, 0.0), at(20.0, 180.0))
+  for channel, expected in [0.1042, 0.0695, 0.0347] {
+    expect F64(found[channel]).is_near(expected, 0.01 * expected)
+  }
+}
+
+test "a gray table stays gray with a fade, in its lookups and its rays" {
+  set_time_limit(120s)
+  rows = Grid { step: 20.0, last: 80.0 }.rows((l, v) => [pearl.reflectance(l, v)[2]; 3])
+  bytes = encode(rows, 1024).bytes
+  (light, view) = (at(78.0, 0.0), at(73.0, 142.0))
+  sampler = Sampler(decode_faded(bytes, 60.0))
+  faded = sampler.material.reflectance(light, view)
+  expect faded == [faded[0]; 3]
+  for value in decode(bytes).reflectance(light, view) {
+    expect (faded[0] / value).is_near(0.4158, 0.00005)
+  }
+
+  var rng = random.new(1)
+  for _ in 0..10_000 {
+    ray = sampler.draw(view, [rng.float(), rng.float(), rng.float()]) else continue
+    expect ray.weight == [ray.weight[0]; 3]
   }
 }
 

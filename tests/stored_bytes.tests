@@ -1,7 +1,8 @@
-// Stored bytes keep their meaning, so no change may alter the figures here.
+// Stored bytes keep their meaning, so no change may alter the figures here. Damaged ones are
+// refused.
 
 import crc
-import luster { Direction, Material, Rgb, Sampler, decode, decode_faded }
+import luster { Direction, Material, Rgb, Row, Sampler, decode, decode_faded, encode }
 import random
 import /coder/container
 import ./helpers { any_direction, rough_bytes }
@@ -46,4 +47,21 @@ test "stored bytes keep their lookups, rays and densities, with no fade or one f
 test "stored bytes keep their faded lookups, rays and densities too" {
   var rng = random.new(9)
   expect fingerprint(decode_faded(rough_bytes(edit rng, 9), 60.0)) == 2_586_407_355
+}
+
+fn refusal_of(bytes: [u8]) -> Text {
+  _ = decode(bytes) catch e { return "{e}" }
+  panic("the bytes were decoded")
+}
+
+test "a refusal prints how the bytes are damaged" {
+  up = Direction.from_degrees(0.0, 0.0)
+  bytes = encode([Row { light: up, view: up, reflectance: [0.2; 3] }], 134).bytes
+  var newer = copy bytes, flipped = copy bytes
+  newer[3] = 2
+  flipped[50] ^= 1
+  expect refusal_of(bytes[1..]) == "the bytes aren't an encoded luster table"
+  expect refusal_of(newer) == "the luster table has version 2, and not 1"
+  expect refusal_of(bytes[..133]) == "the luster table is cut short, or has extra bytes"
+  expect refusal_of(flipped) == "the luster table doesn't match its checksum"
 }
