@@ -10,7 +10,7 @@ cd "$work"
 stet new shop tool empty
 cd shop
 stet add "$package" pearls/luster
-for section in 'Use it' 'Fade the rim' 'Draw rays'; do
+for section in 'Encode, decode and look up' 'Fade the rim' 'Draw rays'; do
   sed -n "/^## $section/"',/^```$/p' "$package/README.md" | sed '1,/^```stet/d; $d' > src/main.stet
   sed -n 's|^ *Console.print.*  // ||p' src/main.stet > expected
   test -s expected
