@@ -117,7 +117,7 @@ Three kinds of guess are held closer:
 
 **A table that fits badly can be slow to encode in a large budget,** since each new term refits all the others. One took 0.3 s in 1,024 bytes and 11 s in 16 KB, for 13% less error. Try a small budget first.
 
-**Rays can be noisy where the shine is a thin band along the horizon.** Their mean is still right, but slow to settle. Noise is the standard deviation of a weight's mean color, over its mean. The demo's pearl has about 0.2, and up to 0.4 near the horizon, or 0.7 with a fade. Materials with random, jagged curves mostly have under 1, but one had 206.
+**Rays can be noisy where the shine is a thin band along the horizon.** Their mean is still right, but slow to settle. Noise is the standard deviation of a weight's mean color, over its mean. The demo's pearl has about 0.2, and up to 0.4 near the horizon, or 0.7 with a fade. Among materials with random, jagged curves, half had under 0.9, and the worst had 206.
 
 **A direction's F32s blur the sharpest highlight,** for a viewer within a tenth of a degree of the horizon. There we saw the mean weight off by up to 2%, and the density's sum by up to 14%.
 
