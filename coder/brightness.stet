@@ -1,7 +1,6 @@
 // How bright a table is along each curve. The fit uses that to start a term dark where the table
 // is, and to keep it from being far brighter than anything that was measured.
 
-import arrays
 import ./cell { Cell }
 import ./measurements { NoiseFloor }
 import ./term { Term, gloss_knots, spread_knots, color_knots, balance_knots, peak_of }
@@ -34,9 +33,14 @@ pub fn Brightness.of(cells: [Cell], noise_floor: NoiseFloor) -> Brightness {
     balance: darker_sides(peaks.balance),
   }
 
+  var brightest_by_color = [0.0; 3]
+  for channel, edit brightest in brightest_by_color {
+    brightest = peak_of(peaks.color.chunk(channel, spread_knots))
+  }
+
   Brightness {
     brightest: peak_of(peaks.gloss),
-    brightest_by_color: arrays.map([0, 1, 2], c => peak_of(peaks.color.chunk(c, spread_knots))),
+    brightest_by_color,
     ceilings,
     weights: weights_for(peaks, ceilings),
   }
@@ -99,5 +103,10 @@ fn weights_for(peaks: PerKnot, ceilings: PerKnot) -> PerKnot {
 }
 
 fn even_weights<n>(ceilings: [F64; n]) -> [F64; n] {
-  arrays.map(ceilings, ceiling => if ceiling > 0.0 { 1.0 / F64(n) } else { 0.0 })
+  var weights = [0.0; n]
+  for i, ceiling in ceilings {
+    if ceiling > 0.0 { weights[i] = 1.0 / F64(n) }
+  }
+
+  weights
 }
